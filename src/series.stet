@@ -1,0 +1,64 @@
+// A series with all of its revisions, and the replay of it through time.
+import ./history { Figure, History }
+
+// The figures are in the order that they were published.
+pub type Series { pub readonly name: Text, pub readonly figures: List<Figure> }
+
+pub type SeriesError = not_finite(Text, Figure) | conflicting(Text, Figure)
+
+pub SeriesError is Shown {
+  fn text(self) -> Text {
+    match self {
+      :not_finite(name, figure) => "{name} has a value that isn't finite for {describe(figure)}"
+      :conflicting(name, figure) => "{name} has two different values for {describe(figure)}"
+    }
+  }
+}
+
+fn describe(figure: Figure) -> Text { "period {figure.period}, published at {figure.published}" }
+
+// The figures may be in any order.
+pub fn Series.new(take name: Text, figures: [Figure]) -> Series fails SeriesError {
+  // One NaN or infinity would spoil every mean that it went into.
+  if figures.first_where(figure => not figure.value.is_finite()) is some(figure) {
+    fail SeriesError.not_finite(name, figure)
+  }
+
+  in_order = figures.sorted_by(figure => (figure.published, figure.period))
+  for i in 1..in_order.size {
+    if is_conflict(in_order[i - 1], in_order[i]) { fail SeriesError.conflicting(name, in_order[i]) }
+  }
+
+  Series { name, figures: in_order }
+}
+
+// Neither of two such figures revises the other, so nothing says which was believed.
+fn is_conflict(a: Figure, b: Figure) -> Bool {
+  a.period == b.period and a.published == b.published and a.value != b.value
+}
+
+// Returns the latest revision of each period that was published at or before `moment`.
+pub fn Series.known_at(self, moment: Moment) -> History {
+  var replay = Replay(self)
+  _ = replay.advance(moment)
+  replay.history
+}
+
+// Moves forward through a series' publications, so that a starting point costs only as much as
+// what was published since the one before it.
+internal type Replay { log: [Figure], seen: Size, internal readonly history: History }
+
+internal fn Replay.new(series: Series) -> Replay {
+  Replay { log: series.figures, seen: 0, history: History.empty() }
+}
+
+// Brings the history up to `moment`, and returns the figures that this took in. It can't go back.
+internal fn Replay.advance(edit self, moment: Moment) -> [Figure] {
+  start = @seen
+  while @seen < @log.size and @log[@seen].published <= moment {
+    @history.learn(@log[@seen])
+    @seen += 1
+  }
+
+  @log[start..@seen]
+}
