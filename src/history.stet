@@ -15,6 +15,15 @@ internal fn History.empty() -> History { History { figures: [] } }
 
 // Adds a figure, in place of any that its period had.
 internal fn History.learn(edit self, figure: Figure) {
+  claim any known in @figures { identical(known, figure) }
+  claim every known in @figures {
+    identical(known, figure) or any before in old @figures { identical(before, known) }
+  }
+
+  claim every before in old @figures {
+    before.period == figure.period or any known in @figures { identical(known, before) }
+  }
+
   at = @figures.partition_point(known => known.period < figure.period)
   if at < @figures.size and @figures[at].period == figure.period {
     @figures[at] = figure
@@ -25,6 +34,14 @@ internal fn History.learn(edit self, figure: Figure) {
 
 // Returns the figure of the latest known period that isn't after the given one.
 pub fn History.at_or_before(self, period: Int) -> Figure? {
+  claim if result is some(found) {
+    found.period <= period and any known in @figures { identical(known, found) }
+  }
+
+  claim every known in @figures {
+    if known.period <= period { result is some(found) and known.period <= found.period }
+  }
+
   @figures.get(@figures.partition_point(known => known.period <= period) - 1)
 }
 

@@ -1,8 +1,8 @@
 // A series with all of its revisions, and the replay of it through time.
 import ./history { Figure, History }
 
-// The figures are in the order that they were published.
 pub type Series { pub readonly name: Text, pub readonly figures: List<Figure> }
+  claim is_in_published_order(@figures)
 
 pub type SeriesError = not_finite(Text, Figure) | conflicting(Text, Figure)
 
@@ -19,6 +19,8 @@ fn describe(figure: Figure) -> Text { "period {figure.period}, published at {fig
 
 // The figures may be in any order.
 pub fn Series.new(take name: Text, figures: [Figure]) -> Series fails SeriesError {
+  claim if succeeds { is_permutation(result.figures, figures) }
+
   // One NaN or infinity would spoil every mean that it went into.
   if figures.first_where(figure => not figure.value.is_finite()) is some(figure) {
     fail SeriesError.not_finite(name, figure)
@@ -39,6 +41,9 @@ fn is_conflict(a: Figure, b: Figure) -> Bool {
 
 // Returns the latest revision of each period that was published at or before `moment`.
 pub fn Series.known_at(self, moment: Moment) -> History {
+  claim every known in result.figures { known.published <= moment }
+  claim is_known_at(result.figures, @figures, moment)
+
   var replay = Replay(self)
   _ = replay.advance(moment)
   replay.history
@@ -46,7 +51,13 @@ pub fn Series.known_at(self, moment: Moment) -> History {
 
 // Moves forward through a series' publications, so that a starting point costs only as much as
 // what was published since the one before it.
-internal type Replay { log: [Figure], seen: Size, internal readonly history: History }
+internal type Replay {
+  internal readonly log: [Figure],
+  seen: Size,
+  internal readonly history: History,
+}
+  claim is_in_published_order(@log)
+  claim @seen <= @log.size and is_latest_of(@history.figures, @log[..@seen])
 
 internal fn Replay.new(series: Series) -> Replay {
   Replay { log: series.figures, seen: 0, history: History.empty() }
@@ -54,6 +65,11 @@ internal fn Replay.new(series: Series) -> Replay {
 
 // Brings the history up to `moment`, and returns the figures that this took in. It can't go back.
 internal fn Replay.advance(edit self, moment: Moment) -> [Figure] {
+  claim identical(@log, old @log)
+  claim if (every known in old @history.figures { known.published <= moment }) {
+    is_known_at(@history.figures, @log, moment)
+  }
+
   start = @seen
   while @seen < @log.size and @log[@seen].published <= moment {
     @history.learn(@log[@seen])
@@ -61,4 +77,36 @@ internal fn Replay.advance(edit self, moment: Moment) -> [Figure] {
   }
 
   @log[start..@seen]
+}
+
+// The claims above are written in terms of these definitions.
+
+spec fn is_in_published_order(figures: [Figure]) -> Bool {
+  every i in 0..figures.size {
+    every j in 0..i { figures[j].published <= figures[i].published }
+  }
+}
+
+// Everything in `known` was really published by `moment`, and so was nothing newer for any period.
+pub spec fn is_known_at(known: [Figure], log: [Figure], moment: Moment) -> Bool {
+  (every figure in known { figure.published <= moment and is_among(figure, log) })
+    and every figure in log {
+      if figure.published <= moment { has_caught_up_with(known, figure) }
+    }
+}
+
+spec fn is_latest_of(known: [Figure], seen: [Figure]) -> Bool {
+  (every figure in known { is_among(figure, seen) })
+    and every figure in seen { has_caught_up_with(known, figure) }
+}
+
+pub spec fn is_among(figure: Figure, figures: [Figure]) -> Bool {
+  any other in figures { identical(other, figure) }
+}
+
+// Whether `known` has this figure or a later revision of it.
+pub spec fn has_caught_up_with(known: [Figure], figure: Figure) -> Bool {
+  any other in known {
+    other.period == figure.period and other.published >= figure.published
+  }
 }
