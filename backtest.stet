@@ -3,6 +3,8 @@
 
 pub module
 
+import ./src/baselines
+import ./src/forecast
 import ./src/history
 import ./src/series
 
@@ -10,3 +12,18 @@ pub type Figure = history.Figure
 pub type History = history.History
 pub type Series = series.Series
 pub type SeriesError = series.SeriesError
+
+pub type Horizon = forecast.Horizon
+pub type Origin = forecast.Origin
+pub type Request = forecast.Request
+pub type Forecast = forecast.Forecast
+pub type Range = forecast.Range
+pub type Answer = forecast.Answer
+pub type Season = baselines.Season
+
+// The baselines, for a forecaster that builds on one or falls back on it.
+pub fn last_value(request: Request) -> List<Forecast> { baselines.last_value(request) }
+
+pub fn last_season(request: Request, season: Season) -> List<Forecast> {
+  baselines.last_season(request, season)
+}

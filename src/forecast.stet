@@ -1,0 +1,60 @@
+// What a forecaster is given, and what it gives back.
+import ./history { History }
+
+// A distance ahead, in periods. 0 is the starting point's own period, whose figure may not be out
+// yet.
+pub type Horizon = Int where it >= 0
+
+// A starting point. The forecaster knows what was published at or before `at`, and horizons count
+// from `period`, which is usually the last one that had ended by then.
+pub data Origin { at: Moment, period: Int }
+
+// All that a forecaster receives. It says nothing of later figures, not even which periods have
+// one.
+pub type Request {
+  pub readonly series: Str,
+  pub readonly origin: Origin,
+  pub readonly horizons: [Horizon],
+  pub readonly history: read History,
+}
+  claim every figure in @history.figures { figure.published <= @origin.at }
+
+internal fn Request.new(
+  series: Str,
+  origin: Origin,
+  horizons: [Horizon],
+  history: History,
+) -> Request {
+  proved require every figure in history.figures { figure.published <= origin.at }
+
+  Request { series, origin, horizons, history }
+}
+
+// Returns the period that a forecast at this horizon is for.
+pub fn Request.period(self, horizon: Horizon) -> Int { @origin.period + horizon }
+
+// A predicted range, which includes both of its ends.
+pub data Range { low: F64, high: F64 }
+
+pub fn Range.holds(self, value: F64) -> Bool { @low <= value <= @high }
+
+pub data Forecast { horizon: Horizon, value: F64, range: Range? = none }
+
+// What a method had to say about one target.
+pub type Answer = given(Forecast) | missing | invalid
+
+// Picks one horizon's answer out of what a forecaster returned.
+internal fn answer_for(horizon: Horizon, forecasts: [Forecast]) -> Answer {
+  claim (result is :missing) == forecasts.all(forecast => forecast.horizon != horizon)
+  claim if result is :given(forecast) { forecast.horizon == horizon and forecast.value.is_finite() }
+
+  at = forecasts.find_where(forecast => forecast.horizon == horizon) else return :missing
+  is_repeated = forecasts[at + 1..].any(forecast => forecast.horizon == horizon)
+  if is_repeated or not is_usable(forecasts[at]) { :invalid } else { :given(forecasts[at]) }
+}
+
+fn is_usable(forecast: Forecast) -> Bool {
+  if not forecast.value.is_finite() { return false }
+  range = forecast.range else return true
+  range.low.is_finite() and range.high.is_finite() and range.low <= range.high
+}

@@ -1,0 +1,28 @@
+test "a forecast is matched by its horizon, in any order" {
+  near = Forecast { horizon: 1, value: 5.0 }
+  far = Forecast { horizon: 3, value: 7.0, range: Range { low: 7.0, high: 7.0 } }
+  expect answer_for(1, [far, near]) == :given(near)
+  expect answer_for(3, [far, near]) == :given(far)
+  expect answer_for(2, [far, near]) == :missing
+}
+
+test "two forecasts for one horizon are invalid" {
+  forecasts = [Forecast { horizon: 1, value: 5.0 }, Forecast { horizon: 1, value: 6.0 }]
+  expect answer_for(1, forecasts) == :invalid
+}
+
+test "a value that isn't finite is invalid" {
+  value = each(F64.nan(), F64.infinity(), -F64.infinity())
+  expect answer_for(1, [Forecast { horizon: 1, value }]) == :invalid
+}
+
+test "a range that's backward or isn't finite is invalid" {
+  (low, high) = each((2.0, 1.0), (F64.nan(), 1.0), (-F64.infinity(), 1.0), (1.0, F64.infinity()))
+  expect answer_for(1, [Forecast { horizon: 1, value: 1.0, range: Range { low, high } }])
+    == :invalid
+}
+
+test "a range holds both of its ends" {
+  range = Range { low: 1.0, high: 2.0 }
+  expect [0.5, 1.0, 2.0, 2.5].map(value => range.holds(value)) == [false, true, true, false]
+}
