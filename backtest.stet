@@ -6,6 +6,7 @@ pub module
 import ./src/baselines
 import ./src/forecast
 import ./src/history
+import ./src/measure
 import ./src/series
 
 pub type Figure = history.Figure
@@ -20,6 +21,7 @@ pub type Forecast = forecast.Forecast
 pub type Range = forecast.Range
 pub type Answer = forecast.Answer
 pub type Season = baselines.Season
+pub type Measure = measure.Measure
 
 // The baselines, for a forecaster that builds on one or falls back on it.
 pub fn last_value(request: Request) -> List<Forecast> { baselines.last_value(request) }

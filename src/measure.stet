@@ -1,0 +1,54 @@
+// The result of a division, which may not be a number.
+
+// `undefined` means that a denominator was zero, and `overflowed` that a step was too large for an
+// F64.
+pub type Measure = value(F64) | undefined | overflowed
+
+pub Measure is Shown {
+  fn text(self) -> Text {
+    match self {
+      :value(number) => "{number}"
+      :undefined => "undefined"
+      :overflowed => "overflowed"
+    }
+  }
+}
+
+// Every measure is made here.
+internal fn quotient(numerator: F64, denominator: F64) -> Measure {
+  claim (result is :undefined) == (denominator == 0.0)
+  claim if result is :value(number) {
+    number.is_finite() and identical(number, numerator / denominator)
+  }
+
+  if denominator == 0.0 { return :undefined }
+  number = numerator / denominator
+
+  // An infinite denominator would make any error look like 0.
+  if number.is_finite() and denominator.is_finite() { :value(number) } else { :overflowed }
+}
+
+internal fn mean(total: F64, count: Int) -> Measure {
+  claim (result is :undefined) == (count == 0)
+
+  quotient(total, F64(count))
+}
+
+internal fn ratio(numerator: Measure, denominator: Measure) -> Measure {
+  claim (result is :undefined) == (numerator is :undefined or denominator.is_zero_or_undefined())
+
+  if numerator is :undefined or denominator.is_zero_or_undefined() { return :undefined }
+  :value(above) = numerator else return :overflowed
+  :value(below) = denominator else return :overflowed
+  quotient(above, below)
+}
+
+internal fn Measure.is_zero_or_undefined(self) -> Bool {
+  claim result == (self is :undefined or (self is :value(number) and number == 0.0))
+
+  match self {
+    :value(number) => number == 0.0
+    :undefined => true
+    :overflowed => false
+  }
+}
