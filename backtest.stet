@@ -7,7 +7,9 @@ import ./src/baselines
 import ./src/forecast
 import ./src/history
 import ./src/measure
+import ./src/plan
 import ./src/series
+import ./src/targets
 
 pub type Figure = history.Figure
 pub type History = history.History
@@ -22,6 +24,11 @@ pub type Range = forecast.Range
 pub type Answer = forecast.Answer
 pub type Season = baselines.Season
 pub type Measure = measure.Measure
+
+pub type Plan = plan.Plan
+pub type Truth = plan.Truth
+pub type Target = targets.Target
+pub type Outcome = targets.Outcome
 
 // The baselines, for a forecaster that builds on one or falls back on it.
 pub fn last_value(request: Request) -> List<Forecast> { baselines.last_value(request) }

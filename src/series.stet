@@ -49,6 +49,18 @@ pub fn Series.known_at(self, moment: Moment) -> History {
   replay.history
 }
 
+// Returns each period's figure as it was first published.
+internal fn Series.first_releases(self) -> History {
+  claim every figure in result.figures { is_among(figure, @figures) }
+
+  var history = History.empty()
+  for figure in @figures {
+    if history.get(figure.period) is none { history.learn(figure) }
+  }
+
+  history
+}
+
 // Moves forward through a series' publications, so that a starting point costs only as much as
 // what was published since the one before it.
 internal type Replay {

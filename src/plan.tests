@@ -1,0 +1,6 @@
+import ./samples { morning }
+
+test "origins and horizons are sorted, and a repeated one counts once" {
+  plan = Plan { origins: [morning(5), morning(2), morning(5)], horizons: [7, 1, 7], season: 3 }
+  expect plan.in_order() == Plan { origins: [morning(2), morning(5)], horizons: [1, 7], season: 3 }
+}

@@ -1,0 +1,88 @@
+// The things to be forecast. They're settled before any method runs, so no method can affect them.
+import ./forecast { Answer, Horizon, Origin }
+import ./history { Figure, History }
+import ./measure { Measure }
+import ./plan { Plan, Truth, is_in_time_order }
+import ./scale { Scale }
+import ./series { Replay, Series, is_among }
+
+// Only a target with a `truth` can be scored. One is `already_known` if its period had any figure
+// at the starting point. Keeping those that were revised later would pick targets by how they
+// turned out.
+pub type Outcome = truth(Figure) | already_known | no_truth
+
+// One period of one series, seen from one starting point.
+pub data Target {
+  series: Size,  // An index into the bench's series.
+  origin: Origin,
+  horizon: Horizon,
+  outcome: Outcome,
+  scale: Measure,
+  answers: List<Answer> = [],  // One for each of the bench's methods.
+}
+
+// Returns one series' targets, in order of origin and then of horizon.
+internal fn targets_of(series: Series, index: Size, plan: Plan) -> List<Target> {
+  proved require is_in_time_order(plan.origins)
+
+  claim result.size == plan.origins.size * plan.horizons.size
+  claim every target in result { target.series == index and target.answers.is_empty() }
+  claim every target in result { is_fair(target, series.figures) }
+
+  truths = truths_of(series, plan.truth)
+  var replay = Replay(series), scale = Scale(plan.season), targets = List<Target>()
+  for done, origin in plan.origins {
+    invariant identical(replay.log, series.figures)
+    invariant every known in replay.history.figures {
+      done > 0 and known.published <= plan.origins[done - 1].at
+    }
+
+    invariant every target in targets { is_fair(target, series.figures) }
+
+    for figure in replay.advance(origin.at) { scale.learn(figure) }
+    measure = scale.measure()
+    for horizon in plan.horizons {
+      invariant every target in targets { is_fair(target, series.figures) }
+
+      outcome = outcome_of(origin.period + horizon, replay.history, truths)
+      targets.push(Target { series: index, origin, horizon, outcome, scale: measure })
+    }
+  }
+
+  targets
+}
+
+fn truths_of(series: Series, truth: Truth) -> History {
+  claim every figure in result.figures { is_among(figure, series.figures) }
+
+  match truth {
+    :latest => series.known_at(series.figures.last()?.published else return History.empty())
+    :first_release => series.first_releases()
+    :as_of(moment) => series.known_at(moment)
+  }
+}
+
+fn outcome_of(period: Int, known: History, truths: History) -> Outcome {
+  claim (result is :already_known) == any figure in known.figures { figure.period == period }
+  claim if result is :truth(figure) { figure.period == period and is_among(figure, truths.figures) }
+
+  if known.get(period) is not none { return :already_known }
+  if truths.at_or_before(period) is some(figure) and figure.period == period {
+    :truth(figure)
+  } else {
+    :no_truth
+  }
+}
+
+// A truth is a real figure for the right period, of which nothing was published by the origin.
+internal spec fn is_fair(target: Target, log: [Figure]) -> Bool {
+  if target.outcome is :truth(truth) {
+    truth.period == target.origin.period + target.horizon
+      and is_among(truth, log)
+      and every figure in log {
+        figure.period != truth.period or figure.published > target.origin.at
+      }
+  } else {
+    true
+  }
+}
