@@ -4,6 +4,7 @@
 pub module
 
 import ./src/baselines
+import ./src/bench
 import ./src/forecast
 import ./src/history
 import ./src/measure
@@ -29,6 +30,8 @@ pub type Plan = plan.Plan
 pub type Truth = plan.Truth
 pub type Target = targets.Target
 pub type Outcome = targets.Outcome
+pub type Bench = bench.Bench
+pub type BenchError = bench.BenchError
 
 // The baselines, for a forecaster that builds on one or falls back on it.
 pub fn last_value(request: Request) -> List<Forecast> { baselines.last_value(request) }

@@ -1,5 +1,6 @@
 // What a forecaster is given, and what it gives back.
 import ./history { History }
+import ./series { Series, is_known_at }
 
 // A distance ahead, in periods. 0 is the starting point's own period, whose figure may not be out
 // yet.
@@ -20,14 +21,14 @@ pub type Request {
   claim every figure in @history.figures { figure.published <= @origin.at }
 
 internal fn Request.new(
-  series: Str,
+  series: Series,
   origin: Origin,
   horizons: [Horizon],
   history: History,
 ) -> Request {
-  proved require every figure in history.figures { figure.published <= origin.at }
+  proved require is_known_at(history.figures, series.figures, origin.at)
 
-  Request { series, origin, horizons, history }
+  Request { series: series.name, origin, horizons, history }
 }
 
 // Returns the period that a forecast at this horizon is for.

@@ -1,0 +1,74 @@
+import ./history { Figure }
+import ./samples { day, figure, morning }
+
+fn sales() -> Series {
+  Series("sales", [figure(0, 1, 10.0), figure(1, 2, 14.0), figure(1, 3, 12.0), figure(2, 3, 20.0)])
+}
+
+fn visits() -> Series { Series("visits", [figure(0, 3, 7.0)]) }
+
+fn new_bench() -> Bench {
+  Bench([sales(), visits()], Plan { origins: [morning(3), morning(2)], horizons: [2, 1] })
+}
+
+fn given(horizon: Int, value: F64) -> Answer { :given(Forecast { horizon, value }) }
+
+test "a forecaster sees each starting point as it was, in order of time across all series" {
+  var bench = new_bench(), seen = List<(Text, Origin, List<Figure>)>()
+  bench.run("spy", request => {
+    expect request.horizons == [1, 2]
+    seen.push((request.series, request.origin, request.history.figures))
+    []
+  })
+
+  expect seen == [
+    ("sales", morning(2), [figure(0, 1, 10.0), figure(1, 2, 14.0)]),
+    ("visits", morning(2), []),
+    ("sales", morning(3), [figure(0, 1, 10.0), figure(1, 3, 12.0), figure(2, 3, 20.0)]),
+    ("visits", morning(3), [figure(0, 3, 7.0)]),
+  ]
+}
+
+test "each answer is filed under the target that it was for" {
+  var bench = new_bench()
+  bench.run("labels", request => request.horizons.map(horizon => {
+    Forecast { horizon, value: F64(request.series.size * 100 + request.origin.period) }
+  }))
+
+  expect bench.targets.size == 8
+  for target in bench.targets {
+    label = bench.series[target.series].name.size * 100 + target.origin.period
+    expect target.answers[1] == given(target.horizon, F64(label))
+  }
+}
+
+test "the baselines run first, and the seasonal one only if there are seasons" {
+  expect new_bench().methods == ["last value"]
+  bench = Bench([sales()], Plan { origins: [morning(3)], horizons: [1], season: 2 })
+  expect bench.methods == ["last value", "last season"]
+  expect bench.targets[0].answers == [given(1, 20.0), given(1, 12.0)]
+}
+
+data ModelFailed {}
+
+test "a forecaster's failure reaches the caller, and leaves nothing behind" {
+  var bench = new_bench()
+  expect bench.run("flaky", request => {
+    if request.origin.at == day(3) { fail ModelFailed {} }
+    last_value(request)
+  }) fails ModelFailed {}
+
+  expect bench == new_bench()
+}
+
+test "a name can't be used twice" {
+  var bench = new_bench()
+  expect bench.run("last value", last_value) fails :repeated_method("last value")
+  expect Bench([sales(), visits(), sales()], bench.plan) fails :repeated_series("sales")
+}
+
+test "a target beyond the last possible period is refused" {
+  origins = [Origin { at: day(1), period: Int.max_value() - 1 }]
+  expect Bench([sales()], Plan { origins, horizons: [1] }).targets.size == 1
+  expect Bench([sales()], Plan { origins, horizons: [2, 1] }) fails :period_too_large(_)
+}
