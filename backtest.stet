@@ -9,6 +9,7 @@ import ./src/forecast
 import ./src/history
 import ./src/measure
 import ./src/plan
+import ./src/scoring
 import ./src/series
 import ./src/targets
 
@@ -32,6 +33,9 @@ pub type Target = targets.Target
 pub type Outcome = targets.Outcome
 pub type Bench = bench.Bench
 pub type BenchError = bench.BenchError
+
+pub type Comparison = scoring.Comparison
+pub type Score = scoring.Score
 
 // The baselines, for a forecaster that builds on one or falls back on it.
 pub fn last_value(request: Request) -> List<Forecast> { baselines.last_value(request) }

@@ -21,6 +21,8 @@ pub data Target {
   answers: List<Answer> = [],  // One for each of the bench's methods.
 }
 
+pub fn Target.has_truth(self) -> Bool { @outcome is :truth(_) }
+
 // Returns one series' targets, in order of origin and then of horizon.
 internal fn targets_of(series: Series, index: Size, plan: Plan) -> List<Target> {
   proved require is_in_time_order(plan.origins)

@@ -1,0 +1,77 @@
+import ./forecast { Answer }
+import ./samples { figure, morning }
+import ./targets { Outcome }
+
+fn point(value: F64) -> Answer { :given(Forecast { horizon: 1, value }) }
+
+fn target(truth: F64, take answers: List<Answer>, scale: Measure = :value(1.0)) -> Target {
+  outcome = Outcome.truth(figure(1, 2, truth))
+  Target { series: 0, origin: morning(1), horizon: 1, outcome, scale, answers }
+}
+
+fn comparison_of(targets: [Target]) -> Comparison {
+  var borrowed = List<read Target>()
+  for one in targets { borrowed.push(one) }
+  compare(1, ["a", "b"], borrowed)
+}
+
+test "errors of opposite signs cancel in the bias, and nowhere else" {
+  score = comparison_of([
+    target(10.0, [point(10.0), point(16.0)], scale: :value(2.0)),
+    target(20.0, [point(20.0), point(18.0)], scale: :value(4.0)),
+  ]).scores[1]
+
+  expect score.method == "b"
+  expect score.bias == :value(2.0)
+  expect score.absolute_error == :value(4.0)
+  expect score.scaled_error == :value(1.75)
+}
+
+test "skipping a hard target gains nothing, and is counted" {
+  comparison = comparison_of([
+    target(10.0, [point(11.0), point(11.0)]),
+    target(99.0, [point(11.0), :missing]),
+    target(99.0, [point(11.0), :invalid]),
+    target(99.0, [:missing, :missing]),
+  ])
+
+  expect comparison.compared == 1 and comparison.incomplete == 3
+  expect comparison.scores.map(score => (score.missing, score.invalid)) == [(1, 0), (2, 1)]
+  expect comparison.scores.all(score => score.absolute_error == :value(1.0))
+}
+
+test "a target that can't be scored is counted, and held against nobody" {
+  unanswered = target(1.0, [point(5.0), :missing])
+  comparison = comparison_of([
+    Target { ..unanswered, outcome: :already_known },
+    Target { ..unanswered, outcome: :no_truth },
+    Target { ..unanswered, outcome: :no_truth },
+  ])
+
+  expect comparison is Comparison { targets: 3, already_known: 1, no_truth: 2, compared: 0, .. }
+  expect comparison.scores[1] is Score {
+    missing: 0,
+    bias: :undefined,
+    absolute_error: :undefined,
+    scaled_error: :undefined,
+    ..,
+  }
+}
+
+test "one target without a scale makes the scaled error undefined" {
+  comparison = comparison_of([
+    target(10.0, [point(10.0), point(11.0)], scale: :overflowed),
+    target(10.0, [point(10.0), point(11.0)], scale: each(Measure.value(0.0), :undefined)),
+  ])
+
+  expect comparison.unscaled == 1
+  expect comparison.scores.all(score => score.scaled_error == :undefined)
+  expect comparison.scores[1].absolute_error == :value(1.0)
+}
+
+test "a forecast that explodes spoils only its own scores" {
+  scores = comparison_of([target(-1e308, [point(-1e308), point(1e308)])]).scores
+  expect scores[0].scaled_error == :value(0.0)
+  expect scores[1]
+    is Score { bias: :overflowed, absolute_error: :overflowed, scaled_error: :overflowed, .. }
+}
