@@ -4,6 +4,10 @@ import ./targets { Outcome }
 
 fn point(value: F64) -> Answer { :given(Forecast { horizon: 1, value }) }
 
+fn between(low: F64, high: F64) -> Answer {
+  :given(Forecast { horizon: 1, value: low, range: Range { low, high } })
+}
+
 fn target(truth: F64, take answers: List<Answer>, scale: Measure = :value(1.0)) -> Target {
   outcome = Outcome.truth(figure(1, 2, truth))
   Target { series: 0, origin: morning(1), horizon: 1, outcome, scale, answers }
@@ -12,7 +16,7 @@ fn target(truth: F64, take answers: List<Answer>, scale: Measure = :value(1.0)) 
 fn comparison_of(targets: [Target]) -> Comparison {
   var borrowed = List<read Target>()
   for one in targets { borrowed.push(one) }
-  compare(1, ["a", "b"], borrowed)
+  compare(1, ["a", "b"], 1, borrowed)
 }
 
 test "errors of opposite signs cancel in the bias, and nowhere else" {
@@ -74,4 +78,36 @@ test "a forecast that explodes spoils only its own scores" {
   expect scores[0].scaled_error == :value(0.0)
   expect scores[1]
     is Score { bias: :overflowed, absolute_error: :overflowed, scaled_error: :overflowed, .. }
+}
+
+test "an error is set against the baseline's, unless the baseline was perfect" {
+  beaten = comparison_of([target(10.0, [point(14.0), point(9.0)])])
+  expect beaten.scores.map(score => score.against_baselines) == [[:value(1.0)], [:value(0.25)]]
+  perfect = comparison_of([target(10.0, [point(10.0), point(9.0)])])
+  expect perfect.scores.map(score => score.against_baselines) == [[:undefined], [:undefined]]
+}
+
+test "coverage is the share of ranges that held the truth" {
+  comparison = comparison_of([
+    target(1.0, [point(0.0), between(1.0, 3.0)]),
+    target(3.0, [point(0.0), between(1.0, 3.0)]),
+    target(2.0, [point(0.0), between(1.0, 3.0)]),
+    target(9.0, [point(0.0), between(1.0, 7.0)]),
+  ])
+
+  expect comparison.ranged == 4
+  expect comparison.scores.map(score => score.coverage) == [:undefined, :value(0.75)]
+  expect comparison.scores.map(score => score.range_width) == [:undefined, :value(3.0)]
+  expect comparison.scores.map(score => score.without_range) == [4, 0]
+}
+
+test "withholding a risky range gains nothing, and is counted" {
+  comparison = comparison_of([
+    target(2.0, [between(1.0, 3.0), between(1.0, 3.0)]),
+    target(9.0, [between(1.0, 3.0), point(1.0)]),
+  ])
+
+  expect comparison.compared == 2 and comparison.ranged == 1
+  expect comparison.scores.map(score => score.coverage) == [:value(1.0), :value(1.0)]
+  expect comparison.scores.map(score => score.without_range) == [0, 1]
 }
