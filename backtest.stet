@@ -9,6 +9,7 @@ import ./src/forecast
 import ./src/history
 import ./src/measure
 import ./src/plan
+import ./src/report
 import ./src/scoring
 import ./src/series
 import ./src/targets
@@ -34,6 +35,7 @@ pub type Outcome = targets.Outcome
 pub type Bench = bench.Bench
 pub type BenchError = bench.BenchError
 
+pub type Report = report.Report
 pub type Comparison = scoring.Comparison
 pub type Score = scoring.Score
 

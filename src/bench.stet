@@ -2,6 +2,7 @@
 import ./baselines { last_season, last_value }
 import ./forecast { Answer, Forecast, Origin, Request, answer_for }
 import ./plan { Plan, is_in_time_order }
+import ./report { Report, report_on }
 import ./series { Replay, Series }
 import ./targets { Target, targets_of }
 
@@ -12,6 +13,7 @@ pub type Bench {
   pub readonly plan: Plan,
   pub readonly methods: List<Text>,
   pub readonly targets: List<Target>,
+  baseline_count: Size = 0,
 }
   claim is_in_time_order(@plan.origins)
   // Every method has an answer on record for every target, even if that's "missing".
@@ -43,6 +45,7 @@ pub fn Bench.new(take series: List<Series>, plan: Plan) -> Bench fails BenchErro
     bench.run("last season", request => last_season(request, plan.season))
   }
 
+  bench.baseline_count = bench.methods.size
   bench
 }
 
@@ -73,6 +76,19 @@ pub fn Bench.run<E>(edit self, take name: Text, forecaster: fn(Request) -> List<
   answers = collect_answers(@series, @plan, forecaster)
   for at, edit target in @targets { target.answers.push(answers[at]) }
   @methods.push(name)
+}
+
+// Compares all the methods so far, over all the series together. If those are in different units,
+// the largest dominates every measure but the scaled error and the coverage.
+pub fn Bench.report(self) -> Report {
+  report_on(@targets, @plan.horizons, @methods, @baseline_count)
+}
+
+// Compares them on one series. Returns none if no series has that name.
+pub fn Bench.report_for(self, series: Str) -> Report? {
+  index = try @series.find_where(one => one.name == series)
+  targets = @targets.chunk(index, @plan.origins.size * @plan.horizons.size)
+  report_on(targets, @plan.horizons, @methods, @baseline_count)
 }
 
 // Returns the answers in the targets' order. All the series move through time together, so even a

@@ -1,0 +1,85 @@
+// The results of a trial, as data and as text.
+import unicode
+import ./forecast { Horizon }
+import ./measure { Measure }
+import ./scoring { Comparison, Score, compare }
+import ./targets { Target }
+
+// There's a comparison for each horizon, nearest first.
+pub data Report { baselines: List<Text>, comparisons: List<Comparison> }
+
+// The first `baselines` of the methods are the baselines.
+internal fn report_on(
+  targets: [Target],
+  horizons: [Horizon],
+  methods: [Text],
+  baselines: Size,
+) -> Report {
+  var groups = Map<Horizon, List<read Target>>()
+  for horizon in horizons { groups[horizon] = [] }
+  for target in targets { groups[target.horizon].push(target) }
+  Report {
+    baselines: copy methods[..baselines],
+    comparisons: groups.map((horizon, group) => compare(horizon, methods, baselines, group)),
+  }
+}
+
+// Returns none if the trial had no such method or horizon.
+pub fn Report.score(self, method: Str, horizon: Horizon) -> read Score? {
+  from self
+
+  comparison = try @comparisons.first_where(comparison => comparison.horizon == horizon)
+  comparison.scores.first_where(score => score.method == method)
+}
+
+pub Report is Shown {
+  fn text(self) -> Text {
+    @comparisons
+      .map(comparison => heading(comparison) + score_table(comparison, @baselines))
+      .join("\n")
+  }
+}
+
+fn heading(comparison: Comparison) -> Text {
+  left_out = [
+    (comparison.incomplete, "lacking a forecast"),
+    (comparison.no_truth, "with no truth"),
+    (comparison.already_known, "already known"),
+  ].filter_map(((count, reason)) => if count > 0 { "{count} {reason}" } else { none })
+
+  var text = "Horizon {comparison.horizon}: compared on {comparison.compared} of "
+  text.add(comparison.targets.with_noun("target", "targets"))
+  if not left_out.is_empty() { text.add(" ({left_out.join(", ")})") }
+  if comparison.unscaled > 0 { text.add(", {comparison.unscaled} without a scale") }
+  if comparison.scores.any(score => score.without_range < comparison.compared) {
+    text.add(", ranges on {comparison.ranged}")
+  }
+
+  text + "\n"
+}
+
+fn score_table(comparison: Comparison, baselines: [Text]) -> Text {
+  var titles: List<Text> = ["method", "missing", "invalid", "bias", "error", "scaled"]
+  for baseline in baselines { titles.push("vs {baseline}") }
+  titles += ["no range", "coverage", "width"]
+  alignments = [unicode.Align.left] + List.filled(titles.size - 1, unicode.Align.right)
+  unicode.format_table([titles] + comparison.scores.map(score_row), alignments)
+}
+
+fn score_row(score: Score) -> List<Text> {
+  var row: List<Text> = [score.method, "{score.missing}", "{score.invalid}"]
+  row += [score.bias, score.absolute_error, score.scaled_error].map(rounded)
+  row += score.against_baselines.map(rounded)
+  row + ["{score.without_range}", percent(score.coverage), rounded(score.range_width)]
+}
+
+// Two places would show a tiny number as zero, and a huge one as a wall of digits.
+fn rounded(measure: Measure) -> Text {
+  :value(number) = measure else return "{measure}"
+  if number == 0.0 or 0.1 <= number.abs() < 1e12 { return number.to_fixed(2) }
+  if 0.001 <= number.abs() < 0.1 { number.to_fixed(4) } else { "{number}" }
+}
+
+fn percent(measure: Measure) -> Text {
+  if measure is :value(share) { "{(share * 100.0).to_fixed(1)}%" } else { "{measure}" }
+}

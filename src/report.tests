@@ -1,0 +1,72 @@
+import ./bench { Bench }
+import ./forecast { Forecast, Range }
+import ./plan { Plan }
+import ./samples { figure, morning }
+import ./series { Series }
+
+// Each day's figure comes out the next morning.
+fn daily(name: Str, values: [F64]) -> Series {
+  Series(name, List.filled_by(values.size, period => figure(period, period + 1, values[period])))
+}
+
+// "guess" says 15, give or take 2, but has nothing to say on day 3 about the day after.
+fn trial() -> Bench {
+  plan = Plan { origins: [morning(3), morning(4)], horizons: [1, 2], season: 2 }
+  var bench =
+    Bench([daily("rising", [10.0, 12.0, 14.0, 16.0, 18.0]), daily("flat", [5.0; 6])], plan)
+  bench.run(
+    "guess",
+    request => request.horizons
+      .filter(horizon => request.origin.period != 2 or horizon != 2)
+      .map(horizon => Forecast { horizon, value: 15.0, range: Range { low: 13.0, high: 17.0 } }),
+  )
+  bench
+}
+
+// At horizon 1 the truths are 16 and 18, and the scale is 4. The last values are 14 and 16, and the
+// last seasons 12 and 14.
+test "a report on one series" {
+  expect "{try trial().report_for("rising")}" == """
+    Horizon 1: compared on 2 of 2 targets, ranges on 2
+    method       missing  invalid   bias  error  scaled  vs last value  vs last season  no range   coverage      width
+    last value         0        0  -2.00   2.00    0.50           1.00            0.50         2  undefined  undefined
+    last season        0        0  -4.00   4.00    1.00           2.00            1.00         2  undefined  undefined
+    guess              0        0  -2.00   2.00    0.50           1.00            0.50         0      50.0%       4.00
+
+    Horizon 2: compared on 0 of 2 targets (1 lacking a forecast, 1 with no truth)
+    method       missing  invalid       bias      error     scaled  vs last value  vs last season  no range   coverage      width
+    last value         0        0  undefined  undefined  undefined      undefined       undefined         0  undefined  undefined
+    last season        0        0  undefined  undefined  undefined      undefined       undefined         0  undefined  undefined
+    guess              1        0  undefined  undefined  undefined      undefined       undefined         0  undefined  undefined
+
+    """
+}
+
+test "a flat series has no scaled error, and leaves the pooled one undefined too" {
+  bench = trial()
+  flat = try bench.report_for("flat")
+  expect flat.score("guess", 1)?.scaled_error == :undefined
+  expect flat.score("guess", 1)?.against_baselines == [:undefined, :undefined]
+
+  pooled = bench.report()
+  expect pooled.comparisons[0] is Comparison { compared: 4, unscaled: 2, .. }
+  expect pooled.score("guess", 1)?.scaled_error == :undefined
+  expect pooled.score("guess", 1)?.bias == :value(4.0)
+}
+
+test "an unknown series, method or horizon finds nothing" {
+  expect trial().report_for("falling") is none
+  expect trial().report().score("oracle", 1) is none
+  expect trial().report().score("guess", 3) is none
+}
+
+test "a trial with no starting points has nothing but undefined measures" {
+  report = Bench([daily("flat", [5.0])], Plan { origins: [], horizons: [1] }).report()
+  expect report.comparisons[0].targets == 0
+  expect report.score("last value", 1)?.bias == :undefined
+}
+
+test "a small error isn't shown as zero" {
+  expect [0.0, 1.0, -0.012345, 2e-9, 1e300].map(number => rounded(:value(number)))
+    == ["0.00", "1.00", "-0.0123", "2e-9", "1e+300"]
+}
