@@ -5,6 +5,7 @@ pub module
 
 import ./src/baselines
 import ./src/bench
+import ./src/calendar
 import ./src/forecast
 import ./src/history
 import ./src/measure
@@ -28,6 +29,8 @@ pub type Answer = forecast.Answer
 pub type Season = baselines.Season
 pub type Measure = measure.Measure
 
+pub type Calendar = calendar.Calendar
+pub type Step = calendar.Step
 pub type Plan = plan.Plan
 pub type Truth = plan.Truth
 pub type Target = targets.Target
