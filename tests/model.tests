@@ -1,0 +1,226 @@
+// Compares the package with a slow, plain model, on small and messy trials. The model is written
+// from SPEC.md and NOTES.md, and calls none of the package's functions.
+import backtest {
+  Bench, Comparison, Figure, Forecast, Measure, Origin, Plan, Range, Score, Series, Truth,
+}
+import random
+
+data World { logs: List<List<Figure>>, plan: Plan }
+
+fn day(number: Int) -> Moment { Moment.epoch() + 24h * number }
+
+// There are gaps, revisions and ties, and figures that come late or before their period. Values are
+// small whole numbers, so that flat stretches and perfect forecasts are common.
+fn random_log(edit rng: random.Rng) -> List<Figure> {
+  var log = List<Figure>()
+  for period in -6..12 {
+    var published = period + if rng.chance(0.1) { rng.below(9) - 3 } else { 1 }
+    for _ in 0..rng.below(4) {
+      log.push(Figure { period, published: day(published), value: F64(rng.below(4)) })
+      published += 1 + rng.below(4)
+    }
+  }
+
+  rng.shuffle(edit log)
+  log
+}
+
+fn random_world(seed: u32) -> World {
+  var rng = random.new(seed), logs = List<List<Figure>>(), origins = List<Origin>()
+  for _ in 0..=rng.below(3) { logs.push(random_log(edit rng)) }
+  for _ in 0..rng.below(8) {
+    start = rng.below(14) - 2
+    origins.push(Origin { at: day(start), period: start - rng.below(2) })
+  }
+
+  truth = [Truth.latest, :first_release, :as_of(day(rng.below(16)))][rng.below(3)]
+  World { logs, plan: Plan { origins, horizons: [3, 0, 1], season: 1 + rng.below(3), truth } }
+}
+
+// A method whose answers depend on all that it knows, and are sometimes missing or unusable.
+fn erratic(known: [Figure], horizon: Int, salt: Int) -> Forecast? {
+  require horizon >= 0
+
+  total =
+    known.sum(figure => figure.value * F64(figure.period + 7)).to_int() else panic("it's small")
+  roll = (total + horizon * 5 + salt) % (13 + salt)
+  value = F64(roll % 4)
+  match roll {
+    0 => none
+    1 => Forecast { horizon, value: F64.nan() }
+    2 | 3 => Forecast { horizon, value }
+    else => Forecast { horizon, value, range: Range { low: value - F64(roll % 3), high: value } }
+  }
+}
+
+fn run_package(world: World) -> Bench {
+  var bench =
+    Bench(List.filled_by(world.logs.size, at => Series("{at}", world.logs[at])), world.plan)
+  for salt in 0..2 {
+    bench.run("erratic {salt}", request => {
+      request.horizons.filter_map(horizon => erratic(request.history.figures, horizon, salt))
+    })
+  }
+
+  bench
+}
+
+fn known_at(log: [Figure], moment: Moment) -> List<Figure> {
+  log
+    .filter(
+      figure => figure.published <= moment and not log.any(other => {
+        other.period == figure.period and figure.published < other.published <= moment
+      })
+    )
+    .sorted_by(figure => figure.period)
+}
+
+fn true_value(log: [Figure], period: Int, truth: Truth) -> F64? {
+  versions = log.filter(figure => figure.period == period).sorted_by(figure => figure.published)
+  match truth {
+    :latest => versions.last()?.value
+    :first_release => versions.first()?.value
+    :as_of(moment) => versions.last_where(figure => figure.published <= moment)?.value
+  }
+}
+
+fn repeated(known: [Figure], period: Int, season: Int) -> Forecast? {
+  found = try known.last_where(
+    figure => figure.period < period and (period - figure.period) % season == 0
+  )
+  Forecast { horizon: 0, value: found.value }
+}
+
+fn average(values: [F64]) -> Measure {
+  if values.is_empty() { :undefined } else { :value(values.sum() / F64(values.size)) }
+}
+
+// A scale of 0 stands for one that's unknown too.
+fn scale_of(known: [Figure], season: Int) -> F64 {
+  changes = known.filter_map(figure => {
+    earlier = try known.first_where(other => other.period == figure.period - season)
+    (figure.value - earlier.value).abs()
+  })
+
+  if average(changes) is :value(scale) { scale } else { 0.0 }
+}
+
+data Row { truth: F64, scale: F64, forecasts: List<Forecast?> }
+
+fn Row.forecast(self, method: Int) -> Forecast { @forecasts[method] else panic("it was compared") }
+
+fn Row.error(self, method: Int) -> F64 { @forecast(method).value - @truth }
+
+fn model(logs: [List<Figure>], plan: Plan, horizon: Int) -> Comparison {
+  require horizon >= 0
+
+  var origins = plan.origins.sorted_by(origin => (origin.at, origin.period))
+  origins.dedup()
+  seasons: List<Int> = if plan.season == 1 { [1] } else { [1, plan.season] }
+  var rows = List<Row>(), already_known = 0, no_truth = 0
+  for log in logs {
+    for origin in origins {
+      known = known_at(log, origin.at)
+      period = origin.period + horizon
+      if known.any(figure => figure.period == period) {
+        already_known += 1
+      } else if true_value(log, period, plan.truth) is some(truth) {
+        forecasts = seasons.map(season => repeated(known, period, season))
+          + [0, 1].map(salt => erratic(known, horizon, salt))
+        rows.push(Row { truth, scale: scale_of(known, plan.season), forecasts })
+      } else {
+        no_truth += 1
+      }
+    }
+  }
+
+  names = ["last value", "last season"][..seasons.size].list() + ["erratic 0", "erratic 1"]
+  methods = List.filled_by(names.size, method => method)
+  compared =
+    rows.filter(row => row.forecasts.all(one => one is some(given) and not given.value.is_nan()))
+  with_ranges =
+    methods.filter(method => compared.any(row => row.forecast(method).range is not none))
+  ranged = compared.filter(row => {
+    not with_ranges.is_empty() and with_ranges.all(method => row.forecast(method).range is not none)
+  })
+
+  Comparison {
+    horizon,
+    targets: logs.size * origins.size,
+    already_known,
+    no_truth,
+    incomplete: rows.size - compared.size,
+    compared: compared.size,
+    unscaled: compared.count(row => row.scale == 0.0),
+    ranged: ranged.size,
+    scores: methods.map(method => Score {
+      method: names[method],
+      missing: rows.count(row => row.forecasts[method] is none),
+      invalid: rows.count(row => row.forecasts[method] is some(given) and given.value.is_nan()),
+      without_range: compared.count(row => row.forecast(method).range is none),
+      bias: average(compared.map(row => row.error(method))),
+      absolute_error: average(compared.map(row => row.error(method).abs())),
+      scaled_error: if compared.any(row => row.scale == 0.0) {
+        :undefined
+      } else {
+        average(compared.map(row => row.error(method).abs() / row.scale))
+      },
+      against_baselines: methods[..seasons.size].map(
+        baseline => relative(compared, method, baseline)
+      ),
+      coverage: average(ranged.filter_map(row => {
+        range = try row.forecast(method).range
+        if range.low <= row.truth <= range.high { 1.0 } else { 0.0 }
+      })),
+      range_width: average(ranged.filter_map(row => {
+        row.forecast(method).range.map(range => range.high - range.low)
+      })),
+    }),
+  }
+}
+
+fn relative(rows: [Row], method: Int, baseline: Int) -> Measure {
+  :value(own) = average(rows.map(row => row.error(method).abs())) else return :undefined
+  :value(base) = average(rows.map(row => row.error(baseline).abs())) else return :undefined
+  if base == 0.0 { :undefined } else { :value(own / base) }
+}
+
+test "every count and measure agrees with the model" (seed: u32) {
+  world = random_world(seed)
+  bench = run_package(world)
+  expect bench.report().comparisons
+    == [0, 1, 3].map(horizon => model(world.logs, world.plan, horizon))
+  for at, log in world.logs {
+    expect bench.report_for("{at}")?.comparisons
+      == [0, 1, 3].map(horizon => model([log], world.plan, horizon))
+  }
+}
+
+// Lists all that a forecaster has been told by the time that it passes `moment`.
+fn told_by(moment: Moment, logs: [List<Figure>], plan: Plan) -> List<Text> {
+  var bench = Bench(List.filled_by(logs.size, at => Series("{at}", logs[at])), plan)
+  var told = List<Text>(), needed = 0
+  bench.run("spy", request => {
+    told.push("{request.series} {request.origin} {request.horizons} {request.history.figures}")
+    if request.origin.at <= moment { needed = told.size }
+    []
+  })
+
+  copy told[..needed]
+}
+
+test "a forecaster can't tell whether there's any future at all" (seed: u32) {
+  world = random_world(seed)
+  for origin in world.plan.origins {
+    past = world.logs.map(log => log.filter(figure => figure.published <= origin.at))
+    expect told_by(origin.at, world.logs, world.plan) == told_by(origin.at, past, world.plan)
+  }
+}
+
+test "the random trials often have numbers to agree on" {
+  scores = List
+    .filled_by(100, seed => run_package(random_world(u32(seed))).report())
+    .filter_map(report => copy report.score("erratic 1", 1))
+  expect scores.count(score => score.scaled_error is :value(_)) >= 25
+  expect scores.count(score => score.coverage is :value(_)) >= 25
+}
