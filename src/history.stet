@@ -13,22 +13,66 @@ pub type History { pub readonly figures: List<Figure> }
 
 internal fn History.empty() -> History { History { figures: [] } }
 
-// Adds a figure, in place of any that its period had.
-internal fn History.learn(edit self, figure: Figure) {
-  claim any known in @figures { identical(known, figure) }
-  claim every known in @figures {
-    identical(known, figure) or any before in old @figures { identical(before, known) }
+// Takes in figures, in any order, and keeps the latest revision of each period.
+internal fn History.learn_all(edit self, batch: [Figure]) {
+  claim has_learned(@figures, old @figures, batch)
+
+  var revisions = List<Figure>(), fresh = List<Figure>()
+  for done, figure in batch {
+    invariant every one in revisions { is_among(one, batch) }
+    invariant every one in fresh { is_among(one, batch) }
+    invariant every one in batch[..done] { is_among(one, revisions) or is_among(one, fresh) }
+
+    if @get(figure.period) is none { fresh.push(figure) } else { revisions.push(figure) }
   }
 
-  claim every before in old @figures {
-    before.period == figure.period or any known in @figures { identical(known, before) }
+  @learn_each(revisions)
+  @add_periods(fresh)
+}
+
+// Inserting old periods one by one would move all the later ones each time. So those are taken off
+// once, and put back in order with the new ones.
+fn History.add_periods(edit self, fresh: [Figure]) {
+  claim has_learned(@figures, old @figures, fresh)
+
+  oldest = fresh.min_by(figure => figure.period)?.period else return
+  later = @figures.split_off(@figures.partition_point(known => known.period < oldest))
+  pending = by_period(later, fresh)
+  prove every figure in old @figures { is_among(figure, @figures) or is_among(figure, later) }
+  prove every figure in later { is_among(figure, old @figures) }
+  prove every figure in @figures { is_among(figure, old @figures) }
+  @learn_each(pending)
+}
+
+fn by_period(some_figures: [Figure], others: [Figure]) -> List<Figure> {
+  claim every figure in result { is_among(figure, some_figures) or is_among(figure, others) }
+  claim every figure in some_figures { is_among(figure, result) }
+  claim every figure in others { is_among(figure, result) }
+
+  (some_figures + others).sorted_by(figure => figure.period)
+}
+
+fn History.learn_each(edit self, batch: [Figure]) {
+  claim has_learned(@figures, old @figures, batch)
+
+  for done, figure in batch {
+    invariant has_learned(@figures, old @figures, batch[..done])
+
+    @learn(figure)
   }
+}
+
+// Adds a figure, unless its period has a later revision already.
+internal fn History.learn(edit self, figure: Figure) {
+  claim has_caught_up_with(@figures, figure)
+  claim every before in old @figures { has_caught_up_with(@figures, before) }
+  claim every known in @figures { identical(known, figure) or is_among(known, old @figures) }
 
   at = @figures.partition_point(known => known.period < figure.period)
-  if at < @figures.size and @figures[at].period == figure.period {
-    @figures[at] = figure
-  } else {
+  if at == @figures.size or @figures[at].period != figure.period {
     @figures.insert(at, figure)
+  } else if @figures[at].published <= figure.published {
+    @figures[at] = figure
   }
 }
 
@@ -49,4 +93,24 @@ pub fn History.at_or_before(self, period: Int) -> Figure? {
 pub fn History.get(self, period: Int) -> F64? {
   figure = try @at_or_before(period)
   if figure.period == period { figure.value } else { none }
+}
+
+// The claims above are written in terms of these definitions.
+
+pub spec fn is_among(figure: Figure, figures: [Figure]) -> Bool {
+  any other in figures { identical(other, figure) }
+}
+
+// Whether `known` has this figure or a later revision of it.
+pub spec fn has_caught_up_with(known: [Figure], figure: Figure) -> Bool {
+  any other in known {
+    other.period == figure.period and other.published >= figure.published
+  }
+}
+
+// Nothing was made up, and nothing was lost except to a later revision.
+internal spec fn has_learned(known: [Figure], before: [Figure], batch: [Figure]) -> Bool {
+  (every figure in known { is_among(figure, before) or is_among(figure, batch) })
+    and (every figure in before { has_caught_up_with(known, figure) })
+    and every figure in batch { has_caught_up_with(known, figure) }
 }

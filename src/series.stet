@@ -1,5 +1,5 @@
 // A series with all of its revisions, and the replay of it through time.
-import ./history { Figure, History }
+import ./history { Figure, History, has_caught_up_with, is_among }
 
 pub type Series { pub readonly name: Text, pub readonly figures: List<Figure> }
   claim is_in_published_order(@figures)
@@ -54,7 +54,7 @@ internal fn Series.first_releases(self) -> History {
   claim every figure in result.figures { is_among(figure, @figures) }
 
   var history = History.empty()
-  for figure in @figures {
+  for figure in @figures.sorted_by(figure => (figure.period, figure.published)) {
     if history.get(figure.period) is none { history.learn(figure) }
   }
 
@@ -83,11 +83,8 @@ internal fn Replay.advance(edit self, moment: Moment) -> [Figure] {
   }
 
   start = @seen
-  while @seen < @log.size and @log[@seen].published <= moment {
-    @history.learn(@log[@seen])
-    @seen += 1
-  }
-
+  while @seen < @log.size and @log[@seen].published <= moment { @seen += 1 }
+  @history.learn_all(@log[start..@seen])
   @log[start..@seen]
 }
 
@@ -110,15 +107,4 @@ pub spec fn is_known_at(known: [Figure], log: [Figure], moment: Moment) -> Bool 
 spec fn is_latest_of(known: [Figure], seen: [Figure]) -> Bool {
   (every figure in known { is_among(figure, seen) })
     and every figure in seen { has_caught_up_with(known, figure) }
-}
-
-pub spec fn is_among(figure: Figure, figures: [Figure]) -> Bool {
-  any other in figures { identical(other, figure) }
-}
-
-// Whether `known` has this figure or a later revision of it.
-pub spec fn has_caught_up_with(known: [Figure], figure: Figure) -> Bool {
-  any other in known {
-    other.period == figure.period and other.published >= figure.published
-  }
 }

@@ -1,10 +1,10 @@
 // The things to be forecast. They're settled before any method runs, so no method can affect them.
 import ./forecast { Answer, Horizon, Origin }
-import ./history { Figure, History }
+import ./history { Figure, History, is_among }
 import ./measure { Measure }
 import ./plan { Plan, Truth, is_in_time_order }
 import ./scale { Scale }
-import ./series { Replay, Series, is_among }
+import ./series { Replay, Series }
 
 // Only a target with a `truth` can be scored. One is `already_known` if its period had any figure
 // at the starting point. Keeping those that were revised later would pick targets by how they
