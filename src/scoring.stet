@@ -1,5 +1,5 @@
 // Compares the methods at one horizon.
-import ./forecast { Forecast, Horizon, Range }
+import ./forecast { Answer, Forecast, Horizon, Range }
 import ./measure { Measure, mean, ratio }
 import ./targets { Target }
 
@@ -39,6 +39,11 @@ type Case { truth: F64, scale: Measure, forecasts: List<Forecast> }
 fn case_of(target: Target) -> Case? {
   claim (result is not none) == is_comparable(target)
   claim if result is some(case) { case.forecasts.size == target.answers.size }
+  claim if result is some(case) {
+    every method in 0..case.forecasts.size {
+      identical(case.error(method), error_on(target, method))
+    }
+  }
 
   :truth(truth) = target.outcome else return none
   var forecasts = List<Forecast>()
@@ -48,6 +53,28 @@ fn case_of(target: Target) -> Case? {
   }
 
   Case { truth: truth.value, scale: target.scale, forecasts }
+}
+
+fn cases_of(targets: [read Target], method_count: Size) -> List<Case> {
+  require every target in targets { target.answers.size == method_count }
+
+  claim result.size == targets.count(target => is_comparable(target))
+  claim every case in result { case.forecasts.size == method_count }
+  claim every method in 0..method_count {
+    identical(result.sum(case => case.error(method).abs()), total_error(targets, method))
+  }
+
+  var cases = List<Case>()
+  for done, target in targets {
+    invariant every case in cases { case.forecasts.size == method_count }
+    invariant every method in 0..method_count {
+      identical(cases.sum(case => case.error(method).abs()), total_error(targets[..done], method))
+    }
+
+    if case_of(target) is some(case) { cases.push(case) }
+  }
+
+  cases
 }
 
 fn Case.error(self, method: Size) -> F64 { @forecasts[method].value - @truth }
@@ -61,20 +88,37 @@ internal fn compare(
   baselines: Size,
   targets: [read Target],
 ) -> Comparison {
+  require baselines <= methods.size
+  require every target in targets { target.answers.size == methods.size }
+
   claim result.targets == targets.size
   claim result.targets
     == result.already_known + result.no_truth + result.incomplete + result.compared
   claim result.compared == targets.count(target => is_comparable(target))
   claim result.scores.size == methods.size
   claim every method, score in result.scores {
-    score.missing == targets.count(
-      target => target.outcome is :truth(_) and target.answers.get(method) is some(:missing)
-    )
+    score.missing == targets.count(target => answer_due(target, method) is some(:missing))
+      and score.invalid == targets.count(target => answer_due(target, method) is some(:invalid))
   }
 
-  cases = targets.filter_map(target => case_of(target))
+  claim every score in result.scores {
+    (score.bias is :undefined) == (result.compared == 0)
+      and (score.absolute_error is :undefined) == (result.compared == 0)
+      and (score.scaled_error is :undefined) == (result.compared == 0 or result.unscaled > 0)
+  }
+
+  // The error is the mean over the targets that every method answered, and over all of those.
+  claim every method, score in result.scores {
+    identical(score.absolute_error, mean(total_error(targets, method), result.compared))
+  }
+
+  cases = cases_of(targets, methods.size)
   ranged = ranged_cases(cases, methods.size)
-  errors = List.filled_by(methods.size, method => absolute_error(cases, method))
+  errors = absolute_errors(cases, methods.size)
+  prove every method, error in errors {
+    identical(error, mean(total_error(targets, method), cases.size))
+  }
+
   Comparison {
     horizon,
     targets: targets.size,
@@ -99,8 +143,18 @@ internal fn compare(
   }
 }
 
-fn absolute_error(cases: [Case], method: Size) -> Measure {
-  mean(cases.sum(case => case.error(method).abs()), cases.size)
+fn absolute_errors(cases: [Case], method_count: Size) -> List<Measure> {
+  require every case in cases { case.forecasts.size == method_count }
+
+  claim result.size == method_count
+  claim every method, error in result {
+    identical(error, mean(cases.sum(case => case.error(method).abs()), cases.size))
+  }
+
+  List.filled_by(
+    method_count,
+    method => mean(cases.sum(case => case.error(method).abs()), cases.size),
+  )
 }
 
 // Leaving out a case that has no scale would put this measure on other targets than the rest.
@@ -136,6 +190,28 @@ fn range_mean(ranged: [Case], method: Size, measure: fn(Range, F64) -> F64) -> M
   mean(values.sum(), values.size)
 }
 
+// The claims above are written in terms of these definitions.
+
+// An answer is only due where there's a truth to score it against.
+spec fn answer_due(target: Target, method: Int) -> Answer? {
+  if target.outcome is :truth(_) { target.answers.get(method) } else { none }
+}
+
 spec fn is_comparable(target: Target) -> Bool {
   target.outcome is :truth(_) and every answer in target.answers { answer is :given(_) }
+}
+
+spec fn error_on(target: Target, method: Int) -> F64 {
+  :truth(truth) = target.outcome else return 0.0
+  if target.answers.get(method) is some(:given(forecast)) {
+    forecast.value - truth.value
+  } else {
+    0.0
+  }
+}
+
+spec fn total_error(targets: [read Target], method: Int) -> F64 {
+  last = targets.last() else return 0.0
+  before = total_error(targets[..targets.size - 1], method)
+  if is_comparable(last) { before + error_on(last, method).abs() } else { before }
 }

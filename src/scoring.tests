@@ -1,4 +1,3 @@
-import ./forecast { Answer }
 import ./samples { figure, morning }
 import ./targets { Outcome }
 
