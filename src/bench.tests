@@ -72,3 +72,17 @@ test "a target beyond the last possible period is refused" {
   expect Bench([sales()], Plan { origins, horizons: [1] }).targets.size == 1
   expect Bench([sales()], Plan { origins, horizons: [2, 1] }) fails :period_too_large(_)
 }
+
+test "a refusal says what's wrong" {
+  expect "{BenchError.repeated_series("sales")}" == "two series are named sales"
+  expect "{BenchError.repeated_method("trend")}" == "two methods are named trend"
+  expect "{BenchError.period_too_large(morning(5))}"
+    == "period 4 plus a horizon is too large for an Int"
+}
+
+test "a trial with no horizons or no series is empty" {
+  no_horizons = Bench([sales()], Plan { origins: [morning(2)], horizons: [] })
+  expect no_horizons.report_for("sales")?.comparisons == []
+  no_series = Bench([], Plan { origins: [morning(2)], horizons: [1] })
+  expect no_series.report().comparisons[0].targets == 0
+}

@@ -49,6 +49,7 @@ test "a flat series has no scaled error, and leaves the pooled one undefined too
   expect flat.score("guess", 1)?.against_baselines == [:undefined, :undefined]
 
   pooled = bench.report()
+  expect "{pooled}".starts_with("Horizon 1: compared on 4 of 4 targets, 2 without a scale")
   expect pooled.comparisons[0] is Comparison { compared: 4, unscaled: 2, .. }
   expect pooled.score("guess", 1)?.scaled_error == :undefined
   expect pooled.score("guess", 1)?.bias == :value(4.0)
