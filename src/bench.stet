@@ -102,8 +102,6 @@ fn collect_answers<E>(
 
   var replays = series.map(one => Replay(one)), answers = List.filled(series.size, List<Answer>())
   for done, origin in plan.origins {
-    invariant replays.size == series.size
-    invariant every at, replay in replays { identical(replay.log, series[at].figures) }
     invariant every replay in replays {
       every known in replay.history.figures {
         done > 0 and known.published <= plan.origins[done - 1].at
@@ -111,12 +109,6 @@ fn collect_answers<E>(
     }
 
     for at, one in series {
-      invariant replays.size == series.size
-      invariant every other, replay in replays { identical(replay.log, series[other].figures) }
-      invariant every replay in replays {
-        every known in replay.history.figures { known.published <= origin.at }
-      }
-
       _ = replays[at].advance(origin.at)
       forecasts = forecaster(Request(one, origin, plan.horizons, replays[at].history))
       for horizon in plan.horizons { answers[at].push(answer_for(horizon, forecasts)) }

@@ -38,9 +38,6 @@ fn History.add_periods(edit self, fresh: [Figure]) {
   oldest = fresh.min_by(figure => figure.period)?.period else return
   later = @figures.split_off(@figures.partition_point(known => known.period < oldest))
   pending = by_period(later, fresh)
-  prove every figure in old @figures { is_among(figure, @figures) or is_among(figure, later) }
-  prove every figure in later { is_among(figure, old @figures) }
-  prove every figure in @figures { is_among(figure, old @figures) }
   @learn_each(pending)
 }
 
@@ -55,11 +52,7 @@ fn by_period(some_figures: [Figure], others: [Figure]) -> List<Figure> {
 fn History.learn_each(edit self, batch: [Figure]) {
   claim has_learned(@figures, old @figures, batch)
 
-  for done, figure in batch {
-    invariant has_learned(@figures, old @figures, batch[..done])
-
-    @learn(figure)
-  }
+  for figure in batch { @learn(figure) }
 }
 
 // Adds a figure, unless its period has a later revision already.

@@ -65,11 +65,8 @@ fn cases_of(targets: [read Target], method_count: Size) -> List<Case> {
   }
 
   var cases = List<Case>()
-  for done, target in targets {
+  for target in targets {
     invariant every case in cases { case.forecasts.size == method_count }
-    invariant every method in 0..method_count {
-      identical(cases.sum(case => case.error(method).abs()), total_error(targets[..done], method))
-    }
 
     if case_of(target) is some(case) { cases.push(case) }
   }

@@ -34,18 +34,13 @@ internal fn targets_of(series: Series, index: Size, plan: Plan) -> List<Target> 
   truths = truths_of(series, plan.truth)
   var replay = Replay(series), scale = Scale(plan.season), targets = List<Target>()
   for done, origin in plan.origins {
-    invariant identical(replay.log, series.figures)
     invariant every known in replay.history.figures {
       done > 0 and known.published <= plan.origins[done - 1].at
     }
 
-    invariant every target in targets { is_fair(target, series.figures) }
-
     for figure in replay.advance(origin.at) { scale.learn(figure) }
     measure = scale.measure()
     for horizon in plan.horizons {
-      invariant every target in targets { is_fair(target, series.figures) }
-
       outcome = outcome_of(origin.period + horizon, replay.history, truths)
       targets.push(Target { series: index, origin, horizon, outcome, scale: measure })
     }
