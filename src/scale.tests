@@ -30,3 +30,25 @@ test "changes too large for a float are reported" {
 test "the first and last periods aren't neighbors" {
   expect scale_of(1, [(Int.max_value(), 1.0), (Int.min_value(), 2.0)]) == :undefined
 }
+
+test "a series of small rates keeps its scale" {
+  step = each(0.001, 1e-12, 1e-300, 5e-324)
+  expect scale_of(1, [(1, 0.0), (2, step), (3, 0.0)]) == :value(step)
+}
+
+type Period = Int where 0 <= it <= 5
+type Value = F64 where -1e300 <= it <= 1e300  // The test of larger changes is above.
+
+// The plain mean rounds at each step, so it may differ in its last few places.
+test "it agrees with a plain mean, after any revisions" (steps: List<(Period, Value)>) {
+  season = each(1, 2)
+  values = steps.map(((period, value)) => (Int(period), F64(value)))
+  latest = Map.of_pairs(values)
+  changes = latest.filter_map((period, value) => (value - try latest.get(period - season)).abs())
+  if changes.is_empty() {
+    expect scale_of(season, values) == :undefined
+  } else {
+    plain = changes.sum() / F64(changes.size)
+    expect scale_of(season, values) is :value(scale) and (scale - plain).abs() <= plain * 1e-14
+  }
+}

@@ -1,7 +1,8 @@
 // Compares the package with a slow, plain model, on small and messy trials. The model is written
 // from SPEC.md and NOTES.md, and calls none of the package's functions.
 import backtest {
-  Bench, Comparison, Figure, Forecast, Measure, Origin, Plan, Range, Score, Series, Truth,
+  Answer, Bench, Comparison, Figure, Forecast, Horizon, Measure, Origin, Plan, Range, Score, Series,
+  Truth,
 }
 import random
 
@@ -9,14 +10,19 @@ data World { logs: List<List<Figure>>, plan: Plan }
 
 fn day(number: Int) -> Moment { Moment.epoch() + 24h * number }
 
-// There are gaps, revisions and ties, and figures that come late or before their period. Values are
-// small whole numbers, so that flat stretches and perfect forecasts are common.
+// There are gaps, revisions and ties, and figures that come late or before their period. A series
+// mostly takes just four values, so that flat stretches and perfect forecasts are common. They may
+// be tiny, huge or negative. The unit is a power of two, so the model's scale needs no rounding.
 fn random_log(edit rng: random.Rng) -> List<Figure> {
+  unit = 2.0.powi([-900, -40, -10, -2, 0, 0, 12, 40, 900][rng.below(9)])
+  lowest = [0, -2, -1000, 1000][rng.below(4)]
   var log = List<Figure>()
   for period in -6..12 {
     var published = period + if rng.chance(0.1) { rng.below(9) - 3 } else { 1 }
     for _ in 0..rng.below(4) {
-      log.push(Figure { period, published: day(published), value: F64(rng.below(4)) })
+      units = lowest
+        + if rng.chance(0.05) { rng.below(2_000_000) - 1_000_000 } else { rng.below(4) }
+      log.push(Figure { period, published: day(published), value: F64(units) * unit })
       published += 1 + rng.below(4)
     }
   }
@@ -33,33 +39,41 @@ fn random_world(seed: u32) -> World {
     origins.push(Origin { at: day(start), period: start - rng.below(2) })
   }
 
+  var horizons: List<Horizon> = [1]
+  for _ in 0..rng.below(5) { horizons.push(rng.below(6)) }
   truth = [Truth.latest, :first_release, :as_of(day(rng.below(16)))][rng.below(3)]
-  World { logs, plan: Plan { origins, horizons: [3, 0, 1], season: 1 + rng.below(3), truth } }
+  World { logs, plan: Plan { origins, horizons, season: 1 + rng.below(3), truth } }
 }
 
-// A method whose answers depend on all that it knows, and are sometimes missing or unusable.
-fn erratic(known: [Figure], horizon: Int, salt: Int) -> Forecast? {
-  require horizon >= 0
-
-  total =
-    known.sum(figure => figure.value * F64(figure.period + 7)).to_int() else panic("it's small")
-  roll = (total + horizon * 5 + salt) % (13 + salt)
-  value = F64(roll % 4)
-  match roll {
-    0 => none
-    1 => Forecast { horizon, value: F64.nan() }
-    2 | 3 => Forecast { horizon, value }
-    else => Forecast { horizon, value, range: Range { low: value - F64(roll % 3), high: value } }
+// A method whose answers depend on all that it knows, and are sometimes missing or unusable. It
+// answers in no order, and for horizons that nobody asked about.
+fn erratic(known: [Figure], salt: Int) -> List<Forecast> {
+  seed = known.sum(figure => Int(figure.value.bits() % 1009) * (figure.period + 7)) + salt
+  var rng = random.new(u32(seed)), forecasts = List<Forecast>()
+  for horizon in 0..8 {
+    [value, low, high] = List.filled_by(3, _ => rng.choice(known)?.value else -1.0) else continue
+    range = Range { low: min(low, high), high: max(low, high) }
+    forecast = Forecast { horizon, value, range }
+    forecasts += match rng.below(40) {
+      0 | 1 => []
+      2 => [forecast, forecast]
+      3 => [Forecast { ..forecast, value: F64.nan() }]
+      4 => [Forecast { ..forecast, range: Range { low, high: F64.infinity() } }]
+      5 => [Forecast { ..forecast, range: Range { low: range.high, high: range.low } }]
+      6..=11 => [Forecast { horizon, value }]
+      else => [forecast]
+    }
   }
+
+  rng.shuffle(edit forecasts)
+  forecasts
 }
 
 fn run_package(world: World) -> Bench {
   var bench =
     Bench(List.filled_by(world.logs.size, at => Series("{at}", world.logs[at])), world.plan)
   for salt in 0..2 {
-    bench.run("erratic {salt}", request => {
-      request.horizons.filter_map(horizon => erratic(request.history.figures, horizon, salt))
-    })
+    bench.run("erratic {salt}", request => erratic(request.history.figures, salt))
   }
 
   bench
@@ -84,16 +98,29 @@ fn true_value(log: [Figure], period: Int, truth: Truth) -> F64? {
   }
 }
 
-fn repeated(known: [Figure], period: Int, season: Int) -> Forecast? {
-  found = try known.last_where(
+fn repeated(known: [Figure], period: Int, season: Int) -> Answer {
+  found = known.last_where(
     figure => figure.period < period and (period - figure.period) % season == 0
-  )
-  Forecast { horizon: 0, value: found.value }
+  ) else return :missing
+  :given(Forecast { horizon: 0, value: found.value })
 }
 
-fn average(values: [F64]) -> Measure {
-  if values.is_empty() { :undefined } else { :value(values.sum() / F64(values.size)) }
+fn judged(forecasts: [Forecast], horizon: Int) -> Answer {
+  offered = forecasts.filter(forecast => forecast.horizon == horizon)
+  if offered.is_empty() { return :missing }
+  [only] = offered else return :invalid
+  low = only.range?.low else 0.0
+  high = only.range?.high else 0.0
+  is_sound = [only.value, low, high].all(number => number.is_finite()) and low <= high
+  if is_sound { :given(only) } else { :invalid }
 }
+
+fn divided(above: F64, below: F64) -> Measure {
+  if below == 0.0 { return :undefined }
+  if (above / below).is_finite() { :value(above / below) } else { :overflowed }
+}
+
+fn average(values: [F64]) -> Measure { divided(values.sum(), F64(values.size)) }
 
 // A scale of 0 stands for one that's unknown too.
 fn scale_of(known: [Figure], season: Int) -> F64 {
@@ -105,9 +132,12 @@ fn scale_of(known: [Figure], season: Int) -> F64 {
   if average(changes) is :value(scale) { scale } else { 0.0 }
 }
 
-data Row { truth: F64, scale: F64, forecasts: List<Forecast?> }
+data Row { truth: F64, scale: F64, answers: List<Answer> }
 
-fn Row.forecast(self, method: Int) -> Forecast { @forecasts[method] else panic("it was compared") }
+fn Row.forecast(self, method: Int) -> Forecast {
+  :given(forecast) = @answers[method] else panic("it was compared")
+  forecast
+}
 
 fn Row.error(self, method: Int) -> F64 { @forecast(method).value - @truth }
 
@@ -125,9 +155,9 @@ fn model(logs: [List<Figure>], plan: Plan, horizon: Int) -> Comparison {
       if known.any(figure => figure.period == period) {
         already_known += 1
       } else if true_value(log, period, plan.truth) is some(truth) {
-        forecasts = seasons.map(season => repeated(known, period, season))
-          + [0, 1].map(salt => erratic(known, horizon, salt))
-        rows.push(Row { truth, scale: scale_of(known, plan.season), forecasts })
+        answers = seasons.map(season => repeated(known, period, season))
+          + [0, 1].map(salt => judged(erratic(known, salt), horizon))
+        rows.push(Row { truth, scale: scale_of(known, plan.season), answers })
       } else {
         no_truth += 1
       }
@@ -136,8 +166,7 @@ fn model(logs: [List<Figure>], plan: Plan, horizon: Int) -> Comparison {
 
   names = ["last value", "last season"][..seasons.size].list() + ["erratic 0", "erratic 1"]
   methods = List.filled_by(names.size, method => method)
-  compared =
-    rows.filter(row => row.forecasts.all(one => one is some(given) and not given.value.is_nan()))
+  compared = rows.filter(row => row.answers.all(answer => answer is :given(_)))
   with_ranges =
     methods.filter(method => compared.any(row => row.forecast(method).range is not none))
   ranged = compared.filter(row => {
@@ -155,8 +184,8 @@ fn model(logs: [List<Figure>], plan: Plan, horizon: Int) -> Comparison {
     ranged: ranged.size,
     scores: methods.map(method => Score {
       method: names[method],
-      missing: rows.count(row => row.forecasts[method] is none),
-      invalid: rows.count(row => row.forecasts[method] is some(given) and given.value.is_nan()),
+      missing: rows.count(row => row.answers[method] is :missing),
+      invalid: rows.count(row => row.answers[method] is :invalid),
       without_range: compared.count(row => row.forecast(method).range is none),
       bias: average(compared.map(row => row.error(method))),
       absolute_error: average(compared.map(row => row.error(method).abs())),
@@ -182,17 +211,18 @@ fn model(logs: [List<Figure>], plan: Plan, horizon: Int) -> Comparison {
 fn relative(rows: [Row], method: Int, baseline: Int) -> Measure {
   :value(own) = average(rows.map(row => row.error(method).abs())) else return :undefined
   :value(base) = average(rows.map(row => row.error(baseline).abs())) else return :undefined
-  if base == 0.0 { :undefined } else { :value(own / base) }
+  divided(own, base)
 }
 
 test "every count and measure agrees with the model" (seed: u32) {
   world = random_world(seed)
   bench = run_package(world)
+  horizons = [0, 1, 2, 3, 4, 5].filter(horizon => world.plan.horizons.has(horizon))
   expect bench.report().comparisons
-    == [0, 1, 3].map(horizon => model(world.logs, world.plan, horizon))
+    == horizons.map(horizon => model(world.logs, world.plan, horizon))
   for at, log in world.logs {
     expect bench.report_for("{at}")?.comparisons
-      == [0, 1, 3].map(horizon => model([log], world.plan, horizon))
+      == horizons.map(horizon => model([log], world.plan, horizon))
   }
 }
 
@@ -223,4 +253,6 @@ test "the random trials often have numbers to agree on" {
     .filter_map(report => copy report.score("erratic 1", 1))
   expect scores.count(score => score.scaled_error is :value(_)) >= 25
   expect scores.count(score => score.coverage is :value(_)) >= 25
+  expect scores.count(score => score.missing > 0) >= 10
+  expect scores.count(score => score.invalid > 0) >= 10
 }
