@@ -46,8 +46,7 @@ pub type Answer = given(Forecast) | missing | invalid
 
 // Picks one horizon's answer out of what a forecaster returned.
 internal fn answer_for(horizon: Horizon, forecasts: [Forecast]) -> Answer {
-  claim (result is :missing) == forecasts.all(forecast => forecast.horizon != horizon)
-  claim if result is :given(forecast) { forecast.horizon == horizon and forecast.value.is_finite() }
+  claim is_answer_to(result, horizon, forecasts)
 
   at = forecasts.find_where(forecast => forecast.horizon == horizon) else return :missing
   is_repeated = forecasts[at + 1..].any(forecast => forecast.horizon == horizon)
@@ -58,4 +57,27 @@ fn is_usable(forecast: Forecast) -> Bool {
   if not forecast.value.is_finite() { return false }
   range = forecast.range else return true
   range.low.is_finite() and range.high.is_finite() and range.low <= range.high
+}
+
+// The claims above are written in terms of these definitions.
+
+// A method's only forecast for a horizon is its answer, unchanged, if it's sound. With none the
+// answer is missing, and in any other case it's invalid.
+internal spec fn is_answer_to(answer: Answer, horizon: Int, forecasts: [Forecast]) -> Bool {
+  offered = forecasts.filter(forecast => forecast.horizon == horizon)
+  match answer {
+    :given(forecast) =>
+      offered.size == 1 and is_sound(offered[0]) and identical(forecast, offered[0])
+    :missing => offered.size == 0
+    :invalid => offered.size > 1 or (offered.size == 1 and not is_sound(offered[0]))
+  }
+}
+
+spec fn is_sound(forecast: Forecast) -> Bool {
+  forecast.value.is_finite()
+    and if forecast.range is some(range) {
+      -F64.infinity() < range.low <= range.high < F64.infinity()
+    } else {
+      true
+    }
 }

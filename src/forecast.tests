@@ -26,3 +26,10 @@ test "a range holds both of its ends" {
   range = Range { low: 1.0, high: 2.0 }
   expect [0.5, 1.0, 2.0, 2.5].map(value => range.holds(value)) == [false, true, true, false]
 }
+
+test "any finite forecast is taken as it is" {
+  value = each(-1.7e308, -2.5, 0.0, 5e-324, 1.7e308)
+  range = each(none, some(Range { low: -9.0, high: -8.0 }))
+  forecast = Forecast { horizon: 1, value, range }
+  expect answer_for(1, [forecast]) == :given(forecast)
+}

@@ -16,7 +16,7 @@ pub data Plan {
 
 // Returns the plan with its origins and horizons in ascending order, and each of them once.
 internal fn Plan.in_order(self) -> Plan {
-  claim is_in_time_order(result.origins)
+  claim is_in_order(result) and asks_the_same(result, self)
 
   var origins = Set.of(@origins).keys(), horizons = Set.of(@horizons).keys()
   origins.sort_by(origin => (origin.at, origin.period))
@@ -28,4 +28,21 @@ internal spec fn is_in_time_order(origins: [Origin]) -> Bool {
   every i in 0..origins.size {
     every j in 0..i { origins[j].at <= origins[i].at }
   }
+}
+
+// The origins and horizons are in ascending order, and none is repeated.
+internal spec fn is_in_order(plan: Plan) -> Bool {
+  is_in_time_order(plan.origins)
+    and plan.origins.all_distinct(origin => origin)
+    and every i in 0..plan.horizons.size {
+      every j in 0..i { plan.horizons[j] < plan.horizons[i] }
+    }
+}
+
+// The plans only differ in the order of their origins and horizons, and in repeats.
+internal spec fn asks_the_same(plan: Plan, other: Plan) -> Bool {
+  (every origin: Origin { plan.origins.has(origin) == other.origins.has(origin) })
+    and (every horizon: Horizon { plan.horizons.has(horizon) == other.horizons.has(horizon) })
+    and plan.season == other.season
+    and plan.truth == other.truth
 }
