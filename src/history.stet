@@ -60,6 +60,9 @@ internal fn History.learn(edit self, figure: Figure) {
   claim has_caught_up_with(@figures, figure)
   claim every before in old @figures { has_caught_up_with(@figures, before) }
   claim every known in @figures { identical(known, figure) or is_among(known, old @figures) }
+  claim every before in old @figures {
+    before.period == figure.period or is_among(before, @figures)
+  }
 
   at = @figures.partition_point(known => known.period < figure.period)
   if at == @figures.size or @figures[at].period != figure.period {
@@ -84,6 +87,11 @@ pub fn History.at_or_before(self, period: Int) -> Figure? {
 
 // Returns a period's value, or none if it isn't known.
 pub fn History.get(self, period: Int) -> F64? {
+  claim (result is none) == every known in @figures { known.period != period }
+  claim every known in @figures {
+    if known.period == period { identical(result, some(known.value)) }
+  }
+
   figure = try @at_or_before(period)
   if figure.period == period { figure.value } else { none }
 }

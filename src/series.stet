@@ -19,7 +19,10 @@ fn describe(figure: Figure) -> Text { "period {figure.period}, published at {fig
 
 // The figures may be in any order.
 pub fn Series.new(take name: Text, figures: [Figure]) -> Series fails SeriesError {
-  claim if succeeds { is_permutation(result.figures, figures) }
+  claim succeeds == is_acceptable(figures)
+  claim if succeeds {
+    result.name == name and is_permutation(result.figures, figures)
+  }
 
   // One NaN or infinity would spoil every mean that it went into.
   if figures.first_where(figure => not figure.value.is_finite()) is some(figure) {
@@ -51,10 +54,13 @@ pub fn Series.known_at(self, moment: Moment) -> History {
 
 // Returns each period's figure as it was first published.
 internal fn Series.first_releases(self) -> History {
-  claim every figure in result.figures { is_among(figure, @figures) }
+  claim is_earliest_of(result.figures, @figures)
 
   var history = History.empty()
-  for figure in @figures.sorted_by(figure => (figure.period, figure.published)) {
+  in_order = @figures.sorted_by(figure => (figure.period, figure.published))
+  for done, figure in in_order {
+    invariant is_earliest_of(history.figures, in_order[..done])
+
     if history.get(figure.period) is none { history.learn(figure) }
   }
 
@@ -90,6 +96,15 @@ internal fn Replay.advance(edit self, moment: Moment) -> [Figure] {
 
 // The claims above are written in terms of these definitions.
 
+// Every value is finite, and no period has two different values with one publication time.
+spec fn is_acceptable(figures: [Figure]) -> Bool {
+  every a in figures {
+    a.value.is_finite() and every b in figures {
+      if a.period == b.period and a.published == b.published { a.value == b.value }
+    }
+  }
+}
+
 spec fn is_in_published_order(figures: [Figure]) -> Bool {
   every i in 0..figures.size {
     every j in 0..i { figures[j].published <= figures[i].published }
@@ -107,4 +122,12 @@ pub spec fn is_known_at(known: [Figure], log: [Figure], moment: Moment) -> Bool 
 spec fn is_latest_of(known: [Figure], seen: [Figure]) -> Bool {
   (every figure in known { is_among(figure, seen) })
     and every figure in seen { has_caught_up_with(known, figure) }
+}
+
+spec fn is_earliest_of(firsts: [Figure], log: [Figure]) -> Bool {
+  (every figure in firsts { is_among(figure, log) }) and every figure in log {
+    any first in firsts {
+      first.period == figure.period and first.published <= figure.published
+    }
+  }
 }

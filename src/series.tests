@@ -49,3 +49,8 @@ test "a refusal names the figure" {
   expect "{SeriesError.conflicting("sales", figure(1, 2, 1.0))}"
     == "sales has two different values for period 1, published at 1970-01-03T00:00:00.000Z"
 }
+
+test "so does the refusal of a value that isn't finite" {
+  expect "{SeriesError.not_finite("sales", figure(1, 2, F64.nan()))}"
+    == "sales has a value that isn't finite for period 1, published at 1970-01-03T00:00:00.000Z"
+}

@@ -30,6 +30,7 @@ internal fn targets_of(series: Series, index: Size, plan: Plan) -> List<Target> 
   claim result.size == plan.origins.size * plan.horizons.size
   claim every target in result { target.series == index and target.answers.is_empty() }
   claim every target in result { is_fair(target, series.figures) }
+  claim every target in result { has_right_outcome(target, series.figures, plan.truth) }
 
   truths = truths_of(series, plan.truth)
   var replay = Replay(series), scale = Scale(plan.season), targets = List<Target>()
@@ -50,7 +51,7 @@ internal fn targets_of(series: Series, index: Size, plan: Plan) -> List<Target> 
 }
 
 fn truths_of(series: Series, truth: Truth) -> History {
-  claim every figure in result.figures { is_among(figure, series.figures) }
+  claim are_truths(result.figures, series.figures, truth)
 
   match truth {
     :latest => series.known_at(series.figures.last()?.published else return History.empty())
@@ -62,6 +63,9 @@ fn truths_of(series: Series, truth: Truth) -> History {
 fn outcome_of(period: Int, known: History, truths: History) -> Outcome {
   claim (result is :already_known) == any figure in known.figures { figure.period == period }
   claim if result is :truth(figure) { figure.period == period and is_among(figure, truths.figures) }
+  claim if result is :no_truth {
+    every figure in truths.figures { figure.period != period }
+  }
 
   if known.get(period) is not none { return :already_known }
   if truths.at_or_before(period) is some(figure) and figure.period == period {
@@ -70,6 +74,8 @@ fn outcome_of(period: Int, known: History, truths: History) -> Outcome {
     :no_truth
   }
 }
+
+// The claims above are written in terms of these definitions.
 
 // A truth is a real figure for the right period, of which nothing was published by the origin.
 internal spec fn is_fair(target: Target, log: [Figure]) -> Bool {
@@ -81,5 +87,45 @@ internal spec fn is_fair(target: Target, log: [Figure]) -> Bool {
       }
   } else {
     true
+  }
+}
+
+// A target only goes without a truth if its period was already known, or if the log has none.
+internal spec fn has_right_outcome(target: Target, log: [Figure], truth: Truth) -> Bool {
+  period = target.origin.period + target.horizon
+  was_known = any figure in log {
+    figure.period == period and figure.published <= target.origin.at
+  }
+
+  can_be_scored = any figure in log { figure.period == period and is_eligible(figure, truth) }
+  match target.outcome {
+    :already_known => was_known
+    :no_truth => not was_known and not can_be_scored
+    :truth(figure) => not was_known and figure.period == period and is_truth(figure, log, truth)
+  }
+}
+
+spec fn is_eligible(figure: Figure, truth: Truth) -> Bool {
+  if truth is :as_of(moment) { figure.published <= moment } else { true }
+}
+
+// Whether this is the revision of its period that the plan asks for.
+spec fn is_truth(figure: Figure, log: [Figure], truth: Truth) -> Bool {
+  is_among(figure, log) and is_eligible(figure, truth) and every other in log {
+    if other.period == figure.period and is_eligible(other, truth) {
+      if truth is :first_release {
+        figure.published <= other.published
+      } else {
+        other.published <= figure.published
+      }
+    }
+  }
+}
+
+spec fn are_truths(truths: [Figure], log: [Figure], truth: Truth) -> Bool {
+  (every figure in truths { is_truth(figure, log, truth) }) and every figure in log {
+    if is_eligible(figure, truth) {
+      any one in truths { one.period == figure.period }
+    }
   }
 }

@@ -38,3 +38,9 @@ test "the scale comes from what was known at the starting point" {
   expect targets_of(sales(), 0, plan).map(target => target.scale)
     == [:undefined, :value(4.0), :value(5.0)]
 }
+
+test "any figure can be a truth" {
+  only = figure(2, 3, each(-1.7e308, -2.5, 0.0, 5e-324, 1.7e308))
+  plan = Plan { origins: [morning(2)], horizons: [1] }
+  expect targets_of(Series("profit", [only]), 0, plan)[0].outcome == :truth(only)
+}
