@@ -17,6 +17,8 @@ pub Measure is Shown {
 // Every measure is made here.
 internal fn quotient(numerator: F64, denominator: F64) -> Measure {
   claim (result is :undefined) == (denominator == 0.0)
+  claim (result is :value(_))
+    == (denominator != 0.0 and denominator.is_finite() and (numerator / denominator).is_finite())
   claim if result is :value(number) {
     number.is_finite() and identical(number, numerator / denominator)
   }
@@ -30,12 +32,18 @@ internal fn quotient(numerator: F64, denominator: F64) -> Measure {
 
 internal fn mean(total: F64, count: Int) -> Measure {
   claim (result is :undefined) == (count == 0)
+  claim identical(result, quotient(total, F64(count)))
 
   quotient(total, F64(count))
 }
 
 internal fn ratio(numerator: Measure, denominator: Measure) -> Measure {
   claim (result is :undefined) == (numerator is :undefined or denominator.is_zero_or_undefined())
+  claim if numerator is :value(above) and denominator is :value(below) {
+    identical(result, quotient(above, below))
+  } else {
+    result is not :value(_)
+  }
 
   if numerator is :undefined or denominator.is_zero_or_undefined() { return :undefined }
   :value(above) = numerator else return :overflowed

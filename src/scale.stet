@@ -35,4 +35,9 @@ internal fn Scale.learn(edit self, figure: Figure) {
   @values[figure.period] = figure.value
 }
 
-internal fn Scale.measure(self) -> Measure { mean(@total.value(), @pairs) }
+internal fn Scale.measure(self) -> Measure {
+  // However small the total is, it isn't taken for zero.
+  claim identical(result, mean(@total.value(), @pairs))
+
+  mean(@total.value(), @pairs)
+}
