@@ -1,6 +1,11 @@
 // Compares the methods at one horizon.
 import ./forecast { Answer, Forecast, Horizon, Range }
 import ./measure { Measure, mean, ratio }
+import ./scoring_spec {
+  bias_over, compared_among, error_on, error_over, forecast_on, has_right_counts, has_right_errors,
+  missing_among, invalid_among, is_comparable, is_comparison_of, lacks_scale, scaled_error_on,
+  scaled_error_over, truth_of,
+}
 import ./targets { Target }
 
 // Each target is counted in exactly one of `already_known`, `no_truth`, `incomplete` and
@@ -34,16 +39,16 @@ pub data Score {
 }
 
 // A target that has a truth, and a forecast from every method. Only these can be scored.
-type Case { truth: F64, scale: Measure, forecasts: List<Forecast> }
+type Case { truth: F64, scale: Measure, forecasts: List<Forecast>, target: ProofOnly<Target> }
+  claim identical(@truth, truth_of(@target)) and identical(@scale, @target.scale)
+  claim @forecasts.size == @target.answers.size
+  claim every method, forecast in @forecasts {
+    identical(forecast_on(@target, method), some(forecast))
+  }
 
 fn case_of(target: Target) -> Case? {
   claim (result is not none) == is_comparable(target)
-  claim if result is some(case) { case.forecasts.size == target.answers.size }
-  claim if result is some(case) {
-    every method in 0..case.forecasts.size {
-      identical(case.error(method), error_on(target, method))
-    }
-  }
+  claim if result is some(case) { identical(case.target, target) }
 
   :truth(truth) = target.outcome else return none
   var forecasts = List<Forecast>()
@@ -52,21 +57,19 @@ fn case_of(target: Target) -> Case? {
     forecasts.push(forecast)
   }
 
-  Case { truth: truth.value, scale: target.scale, forecasts }
+  Case { truth: truth.value, scale: target.scale, forecasts, target: proof_only(target) }
 }
 
 fn cases_of(targets: [read Target], method_count: Size) -> List<Case> {
   require every target in targets { target.answers.size == method_count }
 
-  claim result.size == targets.count(target => is_comparable(target))
+  claim identical(targets_in(result), compared_among(targets))
   claim every case in result { case.forecasts.size == method_count }
-  claim every method in 0..method_count {
-    identical(result.sum(case => case.error(method).abs()), total_error(targets, method))
-  }
 
   var cases = List<Case>()
-  for target in targets {
+  for done, target in targets {
     invariant every case in cases { case.forecasts.size == method_count }
+    invariant identical(targets_in(cases), compared_among(targets[..done]))
 
     if case_of(target) is some(case) { cases.push(case) }
   }
@@ -74,7 +77,11 @@ fn cases_of(targets: [read Target], method_count: Size) -> List<Case> {
   cases
 }
 
-fn Case.error(self, method: Size) -> F64 { @forecasts[method].value - @truth }
+fn Case.error(self, method: Size) -> F64 {
+  claim identical(result, error_on(@target, method))
+
+  @forecasts[method].value - @truth
+}
 
 fn Case.has_range(self, method: Size) -> Bool { @forecasts[method].range is not none }
 
@@ -88,15 +95,10 @@ internal fn compare(
   require baselines <= methods.size
   require every target in targets { target.answers.size == methods.size }
 
-  claim result.targets == targets.size
-  claim result.targets
-    == result.already_known + result.no_truth + result.incomplete + result.compared
-  claim result.compared == targets.count(target => is_comparable(target))
-  claim result.scores.size == methods.size
-  claim every method, score in result.scores {
-    score.missing == targets.count(target => answer_due(target, method) is some(:missing))
-      and score.invalid == targets.count(target => answer_due(target, method) is some(:invalid))
-  }
+  claim is_comparison_of(result, methods, baselines, targets)
+
+  // Every target is accounted for.
+  claim targets.size == result.already_known + result.no_truth + result.incomplete + result.compared
 
   claim every score in result.scores {
     (score.bias is :undefined) == (result.compared == 0)
@@ -104,17 +106,9 @@ internal fn compare(
       and (score.scaled_error is :undefined) == (result.compared == 0 or result.unscaled > 0)
   }
 
-  // The error is the mean over the targets that every method answered, and over all of those.
-  claim every method, score in result.scores {
-    identical(score.absolute_error, mean(total_error(targets, method), result.compared))
-  }
-
   cases = cases_of(targets, methods.size)
   ranged = ranged_cases(cases, methods.size)
-  errors = absolute_errors(cases, methods.size)
-  prove every method, error in errors {
-    identical(error, mean(total_error(targets, method), cases.size))
-  }
+  errors = List.filled_by(methods.size, method => absolute_error(cases, method))
 
   Comparison {
     horizon,
@@ -127,10 +121,10 @@ internal fn compare(
     ranged: ranged.size,
     scores: List.filled_by(methods.size, method => Score {
       method: methods[method],
-      missing: targets.count(target => target.has_truth() and target.answers[method] is :missing),
-      invalid: targets.count(target => target.has_truth() and target.answers[method] is :invalid),
+      missing: count_missing(targets, method),
+      invalid: count_invalid(targets, method),
       without_range: cases.count(case => not case.has_range(method)),
-      bias: mean(cases.sum(case => case.error(method)), cases.size),
+      bias: bias(cases, method),
       absolute_error: errors[method],
       scaled_error: scaled_error(cases, method),
       against_baselines: errors[..baselines].map(baseline => ratio(errors[method], baseline)),
@@ -140,28 +134,65 @@ internal fn compare(
   }
 }
 
-fn absolute_errors(cases: [Case], method_count: Size) -> List<Measure> {
-  require every case in cases { case.forecasts.size == method_count }
+fn count_missing(targets: [read Target], method: Size) -> Int {
+  require every target in targets { method < target.answers.size }
 
-  claim result.size == method_count
-  claim every method, error in result {
-    identical(error, mean(cases.sum(case => case.error(method).abs()), cases.size))
-  }
+  claim result == missing_among(targets, method)
 
-  List.filled_by(
-    method_count,
-    method => mean(cases.sum(case => case.error(method).abs()), cases.size),
+  targets.count(target => target.has_truth() and target.answers[method] is :missing)
+}
+
+fn count_invalid(targets: [read Target], method: Size) -> Int {
+  require every target in targets { method < target.answers.size }
+
+  claim result == invalid_among(targets, method)
+
+  targets.count(target => target.has_truth() and target.answers[method] is :invalid)
+}
+
+fn bias(cases: [Case], method: Size) -> Measure {
+  require every case in cases { method < case.forecasts.size }
+
+  claim identical(result, bias_over(targets_in(cases), method))
+
+  proof same_total(cases, case => case.error(method), target => error_on(target, method))
+  mean(cases.sum(case => case.error(method)), cases.size)
+}
+
+fn absolute_error(cases: [Case], method: Size) -> Measure {
+  require every case in cases { method < case.forecasts.size }
+
+  claim identical(result, error_over(targets_in(cases), method))
+
+  proof same_total(
+    cases,
+    case => case.error(method).abs(),
+    target => error_on(target, method).abs(),
   )
+  mean(cases.sum(case => case.error(method).abs()), cases.size)
 }
 
 // Leaving out a case that has no scale would put this measure on other targets than the rest.
 fn scaled_error(cases: [Case], method: Size) -> Measure {
+  require every case in cases { method < case.forecasts.size }
+
+  claim identical(result, scaled_error_over(targets_in(cases), method))
   claim (result is :undefined)
     == (cases.is_empty() or cases.any(case => case.scale.is_zero_or_undefined()))
 
   if cases.any(case => case.scale.is_zero_or_undefined()) { return :undefined }
   var total = 0.0
-  for case in cases {
+  for done, case in cases {
+    invariant every target in targets_in(cases)[..done] {
+      scaled_error_on(target, method) is not none
+    }
+
+    invariant identical(
+      total,
+      targets_in(cases)[..done].sum(target => scaled_error_on(target, method) else 0.0),
+    )
+
+    prove identical(targets_in(cases)[done], case.target)
     :value(scaled) = ratio(:value(case.error(method).abs()), case.scale) else return :overflowed
     total += scaled
   }
@@ -187,28 +218,16 @@ fn range_mean(ranged: [Case], method: Size, measure: fn(Range, F64) -> F64) -> M
   mean(values.sum(), values.size)
 }
 
-// The claims above are written in terms of these definitions.
+spec fn targets_in(cases: [Case]) -> [Target] { cases.map(case => case.target) }
 
-// An answer is only due where there's a truth to score it against.
-spec fn answer_due(target: Target, method: Int) -> Answer? {
-  if target.outcome is :truth(_) { target.answers.get(method) } else { none }
-}
+proof fn same_total(cases: [Case], of_case: fn(Case) -> F64, of_target: fn(Target) -> F64) {
+  require every case in cases { identical(of_case(case), of_target(case.target)) }
 
-spec fn is_comparable(target: Target) -> Bool {
-  target.outcome is :truth(_) and every answer in target.answers { answer is :given(_) }
-}
+  claim identical(cases.sum(of_case), targets_in(cases).sum(of_target))
 
-spec fn error_on(target: Target, method: Int) -> F64 {
-  :truth(truth) = target.outcome else return 0.0
-  if target.answers.get(method) is some(:given(forecast)) {
-    forecast.value - truth.value
-  } else {
-    0.0
+  if not cases.is_empty() {
+    before = cases[..cases.size - 1]
+    same_total(before, of_case, of_target)
+    prove identical(targets_in(cases)[..before.size], targets_in(before))
   }
-}
-
-spec fn total_error(targets: [read Target], method: Int) -> F64 {
-  last = targets.last() else return 0.0
-  before = total_error(targets[..targets.size - 1], method)
-  if is_comparable(last) { before + error_on(last, method).abs() } else { before }
 }

@@ -1,0 +1,121 @@
+// What a comparison has to say of its targets. The claims about scores and reports are written in
+// these terms. Don't share any of it with scoring.stet, or one slip would change both.
+import ./forecast { Answer, Forecast }
+import ./measure { Measure, mean, ratio }
+import ./scoring { Comparison, Score }
+import ./targets { Target }
+
+// The first `baselines` of the methods are the baselines.
+internal spec fn is_comparison_of(
+  comparison: Comparison,
+  methods: [Text],
+  baselines: Int,
+  targets: [Target],
+) -> Bool {
+  opaque
+
+  compared = compared_among(targets)
+  has_right_counts(comparison, targets)
+    and comparison.scores.size == methods.size
+    and every method, score in comparison.scores {
+      score.method == methods[method]
+        and score.missing == missing_among(targets, method)
+        and score.invalid == invalid_among(targets, method)
+        and has_right_errors(score, method, baselines, compared)
+    }
+}
+
+// Every method is scored on these, which don't depend on the method.
+internal spec fn compared_among(targets: [Target]) -> [Target] {
+  targets.filter(target => is_comparable(target))
+}
+
+internal spec fn is_comparable(target: Target) -> Bool {
+  target.outcome is :truth(_) and every answer in target.answers { answer is :given(_) }
+}
+
+internal spec fn has_right_counts(comparison: Comparison, targets: [Target]) -> Bool {
+  comparison.targets == targets.size
+    and comparison.already_known == targets.count(target => target.outcome is :already_known)
+    and comparison.no_truth == targets.count(target => target.outcome is :no_truth)
+    and comparison.incomplete
+      == targets.count(target => target.outcome is :truth(_) and not is_comparable(target))
+    and comparison.compared == compared_among(targets).size
+    and comparison.unscaled == compared_among(targets).count(target => lacks_scale(target))
+}
+
+internal spec fn missing_among(targets: [Target], method: Int) -> Int {
+  opaque
+
+  targets.count(target => answer_due(target, method) is some(:missing))
+}
+
+internal spec fn invalid_among(targets: [Target], method: Int) -> Int {
+  opaque
+
+  targets.count(target => answer_due(target, method) is some(:invalid))
+}
+
+// An answer is only due where there's a truth to score it against.
+spec fn answer_due(target: Target, method: Int) -> Answer? {
+  if target.outcome is :truth(_) { target.answers.get(method) } else { none }
+}
+
+internal spec fn has_right_errors(
+  score: Score,
+  method: Int,
+  baselines: Int,
+  compared: [Target],
+) -> Bool {
+  identical(score.bias, bias_over(compared, method))
+    and identical(score.absolute_error, error_over(compared, method))
+    and identical(score.scaled_error, scaled_error_over(compared, method))
+    and score.against_baselines.size == baselines
+    and every baseline, against in score.against_baselines {
+      identical(against, ratio(error_over(compared, method), error_over(compared, baseline)))
+    }
+}
+
+internal spec fn bias_over(compared: [Target], method: Int) -> Measure {
+  average(compared.sum(target => error_on(target, method)), compared.size)
+}
+
+internal spec fn error_over(compared: [Target], method: Int) -> Measure {
+  average(compared.sum(target => error_on(target, method).abs()), compared.size)
+}
+
+internal spec fn scaled_error_over(compared: [Target], method: Int) -> Measure {
+  if any target in compared { lacks_scale(target) } { return :undefined }
+  if any target in compared { scaled_error_on(target, method) is none } { return :overflowed }
+  average(compared.sum(target => scaled_error_on(target, method) else 0.0), compared.size)
+}
+
+spec fn average(total: F64, count: Int) -> Measure {
+  if 0 <= count <= Int.max_value() { mean(total, count) } else { :overflowed }
+}
+
+internal spec fn lacks_scale(target: Target) -> Bool {
+  target.scale is :undefined or (target.scale is :value(scale) and scale == 0.0)
+}
+
+internal spec fn scaled_error_on(target: Target, method: Int) -> F64? {
+  :value(scale) = target.scale else return none
+  scaled = error_on(target, method).abs() / scale
+  if scale.is_finite() and scaled.is_finite() { scaled } else { none }
+}
+
+internal spec fn error_on(target: Target, method: Int) -> F64 {
+  if forecast_on(target, method) is some(forecast) {
+    forecast.value - truth_of(target)
+  } else {
+    0.0
+  }
+}
+
+internal spec fn forecast_on(target: Target, method: Int) -> Forecast? {
+  if target.answers.get(method) is some(:given(forecast)) { forecast } else { none }
+}
+
+internal spec fn truth_of(target: Target) -> F64 {
+  if target.outcome is :truth(truth) { truth.value } else { 0.0 }
+}
