@@ -2,9 +2,10 @@
 import ./forecast { Answer, Forecast, Horizon, Range }
 import ./measure { Measure, mean, ratio }
 import ./scoring_spec {
-  bias_over, compared_among, error_on, error_over, forecast_on, has_right_counts, has_right_errors,
-  missing_among, invalid_among, is_comparable, is_comparison_of, lacks_scale, scaled_error_on,
-  scaled_error_over, truth_of,
+  coverage_over, width_over, held_on, width_on, range_on, is_ranged, ranged_among, gives_ranges,
+  unranged_among, bias_over, compared_among, error_on, error_over, forecast_on, has_right_counts,
+  has_right_errors, missing_among, invalid_among, is_comparable, is_comparison_of, lacks_scale,
+  scaled_error_on, scaled_error_over, truth_of,
 }
 import ./targets { Target }
 
@@ -83,7 +84,29 @@ fn Case.error(self, method: Size) -> F64 {
   @forecasts[method].value - @truth
 }
 
-fn Case.has_range(self, method: Size) -> Bool { @forecasts[method].range is not none }
+fn Case.has_range(self, method: Size) -> Bool {
+  claim result == (range_on(@target, method) is not none)
+
+  @forecasts[method].range is not none
+}
+
+// Returns 1 if the method's range held the truth, and otherwise 0.
+fn Case.held(self, method: Size) -> F64 {
+  claim identical(result, held_on(@target, method))
+
+  if @range(method).holds(@truth) { 1.0 } else { 0.0 }
+}
+
+fn Case.width(self, method: Size) -> F64 {
+  claim identical(result, width_on(@target, method))
+
+  range = @range(method)
+  range.high - range.low
+}
+
+fn Case.range(self, method: Size) -> Range {
+  @forecasts[method].range else panic("only a case that has a range is scored on it")
+}
 
 // The first `baselines` of the methods are the baselines.
 internal fn compare(
@@ -123,13 +146,13 @@ internal fn compare(
       method: methods[method],
       missing: count_missing(targets, method),
       invalid: count_invalid(targets, method),
-      without_range: cases.count(case => not case.has_range(method)),
+      without_range: count_unranged(cases, method),
       bias: bias(cases, method),
       absolute_error: errors[method],
       scaled_error: scaled_error(cases, method),
       against_baselines: errors[..baselines].map(baseline => ratio(errors[method], baseline)),
-      coverage: range_mean(ranged, method, (range, truth) => F64(Int(range.holds(truth)))),
-      range_width: range_mean(ranged, method, (range, _) => range.high - range.low),
+      coverage: coverage(ranged, method),
+      range_width: range_width(ranged, method),
     }),
   }
 }
@@ -150,13 +173,22 @@ fn count_invalid(targets: [read Target], method: Size) -> Int {
   targets.count(target => target.has_truth() and target.answers[method] is :invalid)
 }
 
+fn count_unranged(cases: [Case], method: Size) -> Int {
+  require every case in cases { method < case.forecasts.size }
+
+  claim result == unranged_among(targets_in(cases), method)
+
+  cases.count(case => not case.has_range(method))
+}
+
 fn bias(cases: [Case], method: Size) -> Measure {
   require every case in cases { method < case.forecasts.size }
 
   claim identical(result, bias_over(targets_in(cases), method))
 
-  proof same_total(cases, case => case.error(method), target => error_on(target, method))
-  mean(cases.sum(case => case.error(method)), cases.size)
+  errors = cases.map(case => case.error(method))
+  proof same_total(errors, targets_in(cases), target => error_on(target, method))
+  mean(errors.sum(), errors.size)
 }
 
 fn absolute_error(cases: [Case], method: Size) -> Measure {
@@ -164,12 +196,9 @@ fn absolute_error(cases: [Case], method: Size) -> Measure {
 
   claim identical(result, error_over(targets_in(cases), method))
 
-  proof same_total(
-    cases,
-    case => case.error(method).abs(),
-    target => error_on(target, method).abs(),
-  )
-  mean(cases.sum(case => case.error(method).abs()), cases.size)
+  errors = cases.map(case => case.error(method).abs())
+  proof same_total(errors, targets_in(cases), target => error_on(target, method).abs())
+  mean(errors.sum(), errors.size)
 }
 
 // Leaving out a case that has no scale would put this measure on other targets than the rest.
@@ -203,31 +232,62 @@ fn scaled_error(cases: [Case], method: Size) -> Measure {
 // Ranges are optional, so a method that gives none doesn't hold the others back. Those that give
 // any are scored where all of them gave one, so that none can gain by withholding its risky ranges.
 fn ranged_cases(cases: [Case], method_count: Size) -> List<Case> {
+  require every case in cases { case.forecasts.size == method_count }
+
+  claim identical(targets_in(result), ranged_among(targets_in(cases)))
+  claim every case in result { case.forecasts.size == method_count }
+
   var entrants = List<Size>()
   for method in 0..method_count {
+    invariant every one in entrants { one < method and gives_ranges(targets_in(cases), one) }
+    invariant every one in 0..method {
+      if gives_ranges(targets_in(cases), one) { entrants.has(one) }
+    }
+
     if cases.any(case => case.has_range(method)) { entrants.push(method) }
+  }
+
+  prove every case in cases {
+    is_ranged(case.target, targets_in(cases))
+      == (not entrants.is_empty() and entrants.all(method => case.has_range(method)))
   }
 
   if entrants.is_empty() { return [] }
   cases.filter(case => entrants.all(method => case.has_range(method)))
 }
 
-// A method has a range in all of these cases or in none of them, and then its mean is undefined.
-fn range_mean(ranged: [Case], method: Size, measure: fn(Range, F64) -> F64) -> Measure {
-  values = ranged.filter_map(case => measure(try case.forecasts[method].range, case.truth))
-  mean(values.sum(), values.size)
+// A method has a range in all of these cases or in none of them.
+fn coverage(ranged: [Case], method: Size) -> Measure {
+  require every case in ranged { method < case.forecasts.size }
+
+  claim identical(result, coverage_over(targets_in(ranged), method))
+
+  if not ranged.all(case => case.has_range(method)) { return :undefined }
+  hits = ranged.map(case => case.held(method))
+  proof same_total(hits, targets_in(ranged), target => held_on(target, method))
+  mean(hits.sum(), hits.size)
+}
+
+fn range_width(ranged: [Case], method: Size) -> Measure {
+  require every case in ranged { method < case.forecasts.size }
+
+  claim identical(result, width_over(targets_in(ranged), method))
+
+  if not ranged.all(case => case.has_range(method)) { return :undefined }
+  widths = ranged.map(case => case.width(method))
+  proof same_total(widths, targets_in(ranged), target => width_on(target, method))
+  mean(widths.sum(), widths.size)
 }
 
 spec fn targets_in(cases: [Case]) -> [Target] { cases.map(case => case.target) }
 
-proof fn same_total(cases: [Case], of_case: fn(Case) -> F64, of_target: fn(Target) -> F64) {
-  require every case in cases { identical(of_case(case), of_target(case.target)) }
+proof fn same_total(values: [F64], targets: [Target], value_on: fn(Target) -> F64) {
+  require values.size == targets.size
+  require every at, value in values { identical(value, value_on(targets[at])) }
 
-  claim identical(cases.sum(of_case), targets_in(cases).sum(of_target))
+  claim identical(values.sum(), targets.sum(value_on))
 
-  if not cases.is_empty() {
-    before = cases[..cases.size - 1]
-    same_total(before, of_case, of_target)
-    prove identical(targets_in(cases)[..before.size], targets_in(before))
+  if not values.is_empty() {
+    same_total(values[..values.size - 1], targets[..targets.size - 1], value_on)
   }
 }

@@ -1,6 +1,6 @@
 // What a comparison has to say of its targets. The claims about scores and reports are written in
 // these terms. Don't share any of it with scoring.stet, or one slip would change both.
-import ./forecast { Answer, Forecast }
+import ./forecast { Answer, Forecast, Range }
 import ./measure { Measure, mean, ratio }
 import ./scoring { Comparison, Score }
 import ./targets { Target }
@@ -22,6 +22,7 @@ internal spec fn is_comparison_of(
         and score.missing == missing_among(targets, method)
         and score.invalid == invalid_among(targets, method)
         and has_right_errors(score, method, baselines, compared)
+        and has_right_ranges(score, method, compared)
     }
 }
 
@@ -42,6 +43,7 @@ internal spec fn has_right_counts(comparison: Comparison, targets: [Target]) -> 
       == targets.count(target => target.outcome is :truth(_) and not is_comparable(target))
     and comparison.compared == compared_among(targets).size
     and comparison.unscaled == compared_among(targets).count(target => lacks_scale(target))
+    and comparison.ranged == ranged_among(compared_among(targets)).size
 }
 
 internal spec fn missing_among(targets: [Target], method: Int) -> Int {
@@ -90,6 +92,52 @@ internal spec fn scaled_error_over(compared: [Target], method: Int) -> Measure {
   average(compared.sum(target => scaled_error_on(target, method) else 0.0), compared.size)
 }
 
+// Every method that gives ranges has them scored on the same targets.
+spec fn has_right_ranges(score: Score, method: Int, compared: [Target]) -> Bool {
+  ranged = ranged_among(compared)
+  score.without_range == unranged_among(compared, method)
+    and identical(score.coverage, coverage_over(ranged, method))
+    and identical(score.range_width, width_over(ranged, method))
+}
+
+internal spec fn unranged_among(compared: [Target], method: Int) -> Int {
+  opaque
+
+  compared.count(target => range_on(target, method) is none)
+}
+
+internal spec fn gives_ranges(compared: [Target], method: Int) -> Bool {
+  any target in compared { range_on(target, method) is not none }
+}
+
+internal spec fn ranged_among(compared: [Target]) -> [Target] {
+  opaque
+
+  compared.filter(target => is_ranged(target, compared))
+}
+
+// It has a range from some method, and from every method that gives any.
+internal spec fn is_ranged(target: Target, compared: [Target]) -> Bool {
+  (any method in 0..target.answers.size { range_on(target, method) is not none })
+    and every method in 0..target.answers.size {
+      if gives_ranges(compared, method) { range_on(target, method) is not none }
+    }
+}
+
+internal spec fn coverage_over(ranged: [Target], method: Int) -> Measure {
+  opaque
+
+  if any target in ranged { range_on(target, method) is none } { return :undefined }
+  average(ranged.sum(target => held_on(target, method)), ranged.size)
+}
+
+internal spec fn width_over(ranged: [Target], method: Int) -> Measure {
+  opaque
+
+  if any target in ranged { range_on(target, method) is none } { return :undefined }
+  average(ranged.sum(target => width_on(target, method)), ranged.size)
+}
+
 spec fn average(total: F64, count: Int) -> Measure {
   if 0 <= count <= Int.max_value() { mean(total, count) } else { :overflowed }
 }
@@ -110,6 +158,20 @@ internal spec fn error_on(target: Target, method: Int) -> F64 {
   } else {
     0.0
   }
+}
+
+internal spec fn held_on(target: Target, method: Int) -> F64 {
+  range = range_on(target, method) else return 0.0
+  if range.low <= truth_of(target) <= range.high { 1.0 } else { 0.0 }
+}
+
+internal spec fn width_on(target: Target, method: Int) -> F64 {
+  range = range_on(target, method) else return 0.0
+  range.high - range.low
+}
+
+internal spec fn range_on(target: Target, method: Int) -> Range? {
+  forecast_on(target, method)?.range
 }
 
 internal spec fn forecast_on(target: Target, method: Int) -> Forecast? {
