@@ -2,7 +2,7 @@
 import ./baselines { last_season, last_value }
 import ./forecast { Answer, Forecast, Origin, Request, answer_for }
 import ./plan { Plan, is_in_time_order }
-import ./report { Report, report_on }
+import ./report { Report, is_report_on, report_on }
 import ./series { Replay, Series }
 import ./targets { Target, targets_of }
 
@@ -81,6 +81,8 @@ pub fn Bench.run<E>(edit self, take name: Text, forecaster: fn(Request) -> List<
 // Compares all the methods so far, over all the series together. If those are in different units,
 // the largest dominates every measure but the scaled error and the coverage.
 pub fn Bench.report(self) -> Report {
+  claim is_report_on(result, @targets, @plan.horizons, @methods, @baseline_count)
+
   report_on(@targets, @plan.horizons, @methods, @baseline_count)
 }
 

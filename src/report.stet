@@ -3,6 +3,7 @@ import unicode
 import ./forecast { Horizon }
 import ./measure { Measure }
 import ./scoring { Comparison, Score, compare }
+import ./scoring_spec { is_comparison_of }
 import ./targets { Target }
 
 // There's a comparison for each horizon, nearest first.
@@ -15,18 +16,39 @@ internal fn report_on(
   methods: [Text],
   baselines: Size,
 ) -> Report {
+  claim is_report_on(result, targets, horizons, methods, baselines)
+
   var groups = Map<Horizon, List<read Target>>()
   for horizon in horizons { groups[horizon] = [] }
-  for target in targets { groups[target.horizon].push(target) }
+  for done, target in targets {
+    invariant every horizon, group in groups {
+      identical(group, at_horizon(targets[..done], horizon))
+    }
+
+    groups[target.horizon].push(target)
+  }
+
   Report {
     baselines: copy methods[..baselines],
-    comparisons: groups.map((horizon, group) => compare(horizon, methods, baselines, group)),
+    comparisons: horizons.map(horizon => compare(horizon, methods, baselines, groups[horizon])),
   }
 }
 
 // Returns none if the trial had no such method or horizon.
 pub fn Report.score(self, method: Str, horizon: Horizon) -> read Score? {
   from self
+
+  claim if result is none and @comparisons.all_distinct(comparison => comparison.horizon) {
+    every comparison in @comparisons {
+      comparison.horizon != horizon or every score in comparison.scores { score.method != method }
+    }
+  }
+
+  claim if result is some(found) {
+    found.method == method and any comparison in @comparisons {
+      comparison.horizon == horizon and any score in comparison.scores { identical(score, found) }
+    }
+  }
 
   comparison = try @comparisons.first_where(comparison => comparison.horizon == horizon)
   comparison.scores.first_where(score => score.method == method)
@@ -82,4 +104,29 @@ fn rounded(measure: Measure) -> Text {
 
 fn percent(measure: Measure) -> Text {
   if measure is :value(share) { "{(share * 100.0).to_fixed(1)}%" } else { "{measure}" }
+}
+
+// The claims above are written in terms of these definitions.
+
+// Each horizon has a comparison, which is of all the targets at that horizon.
+internal spec fn is_report_on(
+  report: Report,
+  targets: [Target],
+  horizons: [Horizon],
+  methods: [Text],
+  baselines: Int,
+) -> Bool {
+  opaque
+
+  0 <= baselines <= methods.size
+    and report.baselines == methods[..baselines]
+    and report.comparisons.size == horizons.size
+    and every at, comparison in report.comparisons {
+      comparison.horizon == horizons[at]
+        and is_comparison_of(comparison, methods, baselines, at_horizon(targets, horizons[at]))
+    }
+}
+
+spec fn at_horizon(targets: [Target], horizon: Int) -> [Target] {
+  targets.filter(target => target.horizon == horizon)
 }

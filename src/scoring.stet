@@ -118,7 +118,7 @@ internal fn compare(
   require baselines <= methods.size
   require every target in targets { target.answers.size == methods.size }
 
-  claim is_comparison_of(result, methods, baselines, targets)
+  claim result.horizon == horizon and is_comparison_of(result, methods, baselines, targets)
 
   // Every target is accounted for.
   claim targets.size == result.already_known + result.no_truth + result.incomplete + result.compared
