@@ -1,10 +1,10 @@
 // Runs forecasters over one set of targets, and collects their answers.
 import ./baselines { last_season, last_value }
 import ./forecast { Answer, Forecast, Origin, Request, answer_for }
-import ./plan { Plan, is_in_time_order }
+import ./plan { Plan, asks_the_same, is_in_order, is_in_time_order }
 import ./report { Report, is_report_on, report_on }
 import ./series { Replay, Series }
-import ./targets { Target, targets_of }
+import ./targets { Target, has_right_outcome, is_at, is_fair, targets_of }
 
 // The methods begin with the baselines: "last value", and "last season" if the plan has seasons.
 // The targets are in order of series, then origin, then horizon.
@@ -15,7 +15,10 @@ pub type Bench {
   pub readonly targets: List<Target>,
   baseline_count: Size = 0,
 }
-  claim is_in_time_order(@plan.origins)
+  claim is_in_order(@plan)
+  // There's one target for each series, origin and horizon.
+  claim is_laid_out(@targets, @series.size, @plan)
+  claim every target in @targets { is_settled(target, @series, @plan) }
   // Every method has an answer on record for every target, even if that's "missing".
   claim every target in @targets { target.answers.size == @methods.size }
 
@@ -33,12 +36,14 @@ pub BenchError is Shown {
 
 // Settles the targets, and runs the baselines on them.
 pub fn Bench.new(take series: List<Series>, plan: Plan) -> Bench fails BenchError {
+  claim if succeeds {
+    identical(result.series, old series) and asks_the_same(result.plan, plan)
+  }
+
   check_names(series)
   check_periods(plan)
   in_order = plan.in_order()
-  var targets = List<Target>()
-  for index, one in series { targets.append(targets_of(one, index, in_order)) }
-
+  targets = all_targets(series, in_order)
   var bench = Bench { series, plan: in_order, methods: [], targets }
   bench.run("last value", last_value)
   if plan.season > 1 {
@@ -47,6 +52,27 @@ pub fn Bench.new(take series: List<Series>, plan: Plan) -> Bench fails BenchErro
 
   bench.baseline_count = bench.methods.size
   bench
+}
+
+fn all_targets(series: [Series], plan: Plan) -> List<Target> {
+  proved require is_in_time_order(plan.origins)
+
+  claim is_laid_out(result, series.size, plan)
+  claim every target in result {
+    is_settled(target, series, plan) and target.answers.is_empty()
+  }
+
+  var targets = List<Target>()
+  for index, one in series {
+    invariant is_laid_out(targets, index, plan)
+    invariant every target in targets {
+      is_settled(target, series, plan) and target.answers.is_empty()
+    }
+
+    targets.append(targets_of(one, index, plan))
+  }
+
+  targets
 }
 
 // Forecasters and reports tell series apart by their names.
@@ -72,9 +98,24 @@ pub fn Bench.run<E>(edit self, take name: Text, forecaster: fn(Request) -> List<
     fails BenchError | E {
   claim if fails { identical(self, old self) }
 
+  // It adds one method and its answers, and changes nothing else.
+  claim if succeeds {
+    identical(self, Bench { ..old self, methods: @methods, targets: @targets })
+      and @methods == old @methods + [old name]
+      and @targets.size == old @targets.size
+      and every at, target in @targets { has_one_more_answer(target, (old @targets)[at]) }
+  }
+
   if @methods.has(name) { fail BenchError.repeated_method(name) }
   answers = collect_answers(@series, @plan, forecaster)
-  for at, edit target in @targets { target.answers.push(answers[at]) }
+  for at, edit target in @targets {
+    invariant @targets.size == old @targets.size
+    invariant every done in 0..at { has_one_more_answer(@targets[done], (old @targets)[done]) }
+    invariant every left in at..@targets.size { identical(@targets[left], (old @targets)[left]) }
+
+    target.answers.push(answers[at])
+  }
+
   @methods.push(name)
 }
 
@@ -88,8 +129,23 @@ pub fn Bench.report(self) -> Report {
 
 // Compares them on one series. Returns none if no series has that name.
 pub fn Bench.report_for(self, series: Str) -> Report? {
+  claim (result is none) == every one in @series { one.name != series }
+  claim if result is some(report) {
+    any index in 0..@series.size {
+      @series[index].name == series
+        and is_report_on(
+          report,
+          @targets.filter(target => target.series == index),
+          @plan.horizons,
+          @methods,
+          @baseline_count,
+        )
+    }
+  }
+
   index = try @series.find_where(one => one.name == series)
   targets = @targets.chunk(index, @plan.origins.size * @plan.horizons.size)
+  proof chunk_is_series(@targets, @series.size, @plan, index)
   report_on(targets, @plan.horizons, @methods, @baseline_count)
 }
 
@@ -118,4 +174,48 @@ fn collect_answers<E>(
   }
 
   answers.flatten()
+}
+
+// The claims above are written in terms of these definitions.
+
+spec fn is_laid_out(targets: [Target], series_count: Int, plan: Plan) -> Bool {
+  per_series = plan.origins.size * plan.horizons.size
+  targets.size == series_count * per_series and every at, target in targets {
+    place = at - target.series * per_series
+    0 <= place < per_series and is_at(target, place, plan)
+  }
+}
+
+spec fn is_settled(target: Target, series: [Series], plan: Plan) -> Bool {
+  series.get(target.series) is some(one)
+    and is_fair(target, one.figures)
+    and has_right_outcome(target, one.figures, plan.truth)
+}
+
+spec fn has_one_more_answer(target: Target, before: Target) -> Bool {
+  target.series == before.series
+    and target.origin == before.origin
+    and target.horizon == before.horizon
+    and identical(target.outcome, before.outcome)
+    and identical(target.scale, before.scale)
+    and target.answers.size == before.answers.size + 1
+    and identical(target.answers[..before.answers.size], before.answers)
+}
+
+proof fn chunk_is_series(targets: [Target], series_count: Int, plan: Plan, index: Int) {
+  require is_laid_out(targets, series_count, plan), 0 <= index < series_count
+
+  spec start = index * (plan.origins.size * plan.horizons.size)
+  spec end = start + plan.origins.size * plan.horizons.size
+
+  claim 0 <= start <= end <= targets.size
+  claim identical(targets[start..end], targets.filter(target => target.series == index))
+
+  prove 0 <= start <= end <= targets.size
+  prove every at, target in targets { (target.series == index) == (start <= at < end) }
+  filter_none(targets[..start], target => target.series == index)
+  filter_all(targets[start..end], target => target.series == index)
+  filter_none(targets[end..], target => target.series == index)
+  filter_join(targets[..start], targets[start..end], target => target.series == index)
+  filter_join(targets[..end], targets[end..], target => target.series == index)
 }

@@ -29,6 +29,7 @@ internal fn targets_of(series: Series, index: Size, plan: Plan) -> List<Target> 
 
   claim result.size == plan.origins.size * plan.horizons.size
   claim every target in result { target.series == index and target.answers.is_empty() }
+  claim every place, target in result { is_at(target, place, plan) }
   claim every target in result { is_fair(target, series.figures) }
   claim every target in result { has_right_outcome(target, series.figures, plan.truth) }
 
@@ -39,9 +40,16 @@ internal fn targets_of(series: Series, index: Size, plan: Plan) -> List<Target> 
       done > 0 and known.published <= plan.origins[done - 1].at
     }
 
+    invariant targets.size == done * plan.horizons.size
+    invariant every place, target in targets { is_at(target, place, plan) }
+
     for figure in replay.advance(origin.at) { scale.learn(figure) }
     measure = scale.measure()
-    for horizon in plan.horizons {
+    for nth, horizon in plan.horizons {
+      invariant targets.size == done * plan.horizons.size + nth
+      invariant every place, target in targets { is_at(target, place, plan) }
+
+      prove targets.size / plan.horizons.size == done and targets.size % plan.horizons.size == nth
       outcome = outcome_of(origin.period + horizon, replay.history, truths)
       targets.push(Target { series: index, origin, horizon, outcome, scale: measure })
     }
@@ -76,6 +84,13 @@ fn outcome_of(period: Int, known: History, truths: History) -> Outcome {
 }
 
 // The claims above are written in terms of these definitions.
+
+// Whether the target belongs at this place among its series' targets.
+internal spec fn is_at(target: Target, place: Int, plan: Plan) -> Bool {
+  not plan.horizons.is_empty()
+    and plan.origins.get(place / plan.horizons.size) == target.origin
+    and plan.horizons.get(place % plan.horizons.size) == target.horizon
+}
 
 // A truth is a real figure for the right period, of which nothing was published by the origin.
 internal spec fn is_fair(target: Target, log: [Figure]) -> Bool {
