@@ -1,6 +1,6 @@
 // Runs forecasters over one set of targets, and collects their answers.
 import ./baselines { last_season, last_value }
-import ./forecast { Answer, Forecast, Origin, Request, answer_for }
+import ./forecast { Answer, Forecast, Horizon, Origin, Request, answer_for, is_answer_to }
 import ./plan { Plan, asks_the_same, is_in_order, is_in_time_order }
 import ./report { Report, is_report_on, report_on }
 import ./series { Replay, Series }
@@ -106,14 +106,30 @@ pub fn Bench.run<E>(edit self, take name: Text, forecaster: fn(Request) -> List<
       and every at, target in @targets { has_one_more_answer(target, (old @targets)[at]) }
   }
 
+  // Each answer is filed under the target that it was for.
+  claim if succeeds {
+    every target in @targets {
+      was_answered(
+        target.answers[@methods.size - 1],
+        @series[target.series],
+        target.origin,
+        target.horizon,
+      )
+    }
+  }
+
   if @methods.has(name) { fail BenchError.repeated_method(name) }
   answers = collect_answers(@series, @plan, forecaster)
+  per_series = @plan.origins.size * @plan.horizons.size
   for at, edit target in @targets {
     invariant @targets.size == old @targets.size
     invariant every done in 0..at { has_one_more_answer(@targets[done], (old @targets)[done]) }
     invariant every left in at..@targets.size { identical(@targets[left], (old @targets)[left]) }
+    invariant every one in @targets[..at] {
+      was_answered(one.answers[@methods.size], @series[one.series], one.origin, one.horizon)
+    }
 
-    target.answers.push(answers[at])
+    target.answers.push(answers[target.series][at - target.series * per_series])
   }
 
   @methods.push(name)
@@ -149,14 +165,21 @@ pub fn Bench.report_for(self, series: Str) -> Report? {
   report_on(targets, @plan.horizons, @methods, @baseline_count)
 }
 
-// Returns the answers in the targets' order. All the series move through time together, so even a
-// forecaster that remembers its earlier calls has seen nothing from after its starting point.
+// Returns each series' answers, in its targets' order. All the series move through time together,
+// so even a forecaster that remembers its earlier calls has seen nothing from after its starting
+// point.
 fn collect_answers<E>(
   series: [Series],
   plan: Plan,
   forecaster: fn(Request) -> List<Forecast> fails E,
-) -> List<Answer> fails E {
+) -> List<List<Answer>> fails E {
   proved require is_in_time_order(plan.origins)
+
+  claim if succeeds {
+    result.size == series.size and every at, row in result {
+      row.size == plan.origins.size * plan.horizons.size and were_answered(row, series[at], plan)
+    }
+  }
 
   var replays = series.map(one => Replay(one)), answers = List.filled(series.size, List<Answer>())
   for done, origin in plan.origins {
@@ -166,14 +189,39 @@ fn collect_answers<E>(
       }
     }
 
+    invariant answers.size == series.size
+    invariant every i, row in answers {
+      row.size == done * plan.horizons.size and were_answered(row, series[i], plan)
+    }
+
     for at, one in series {
+      invariant answers.size == series.size
+      invariant every i, row in answers {
+        row.size == (if i < at { done + 1 } else { done }) * plan.horizons.size
+          and were_answered(row, series[i], plan)
+      }
+
       _ = replays[at].advance(origin.at)
-      forecasts = forecaster(Request(one, origin, plan.horizons, replays[at].history))
-      for horizon in plan.horizons { answers[at].push(answer_for(horizon, forecasts)) }
+      forecasts = ask(Request(one, origin, plan.horizons, replays[at].history), forecaster)
+      fresh = plan.horizons.map(horizon => answer_for(horizon, forecasts))
+      prove every nth, answer in fresh { was_answered(answer, one, origin, plan.horizons[nth]) }
+      prove every nth in 0..plan.horizons.size {
+        (done * plan.horizons.size + nth) / plan.horizons.size == done
+          and (done * plan.horizons.size + nth) % plan.horizons.size == nth
+      }
+
+      answers[at].append(fresh)
+      prove were_answered(answers[at], one, plan)
     }
   }
 
-  answers.flatten()
+  answers
+}
+
+// A claim can't name the calls of a closure, so they all go through here.
+fn ask<E>(request: Request, forecaster: fn(Request) -> List<Forecast> fails E) -> List<Forecast>
+    fails E {
+  forecaster(request)
 }
 
 // The claims above are written in terms of these definitions.
@@ -200,6 +248,24 @@ spec fn has_one_more_answer(target: Target, before: Target) -> Bool {
     and identical(target.scale, before.scale)
     and target.answers.size == before.answers.size + 1
     and identical(target.answers[..before.answers.size], before.answers)
+}
+
+// Whether the forecaster gave this answer, when it was asked about this series from this origin.
+spec fn was_answered(answer: Answer, series: Series, origin: Origin, horizon: Horizon) -> Bool {
+  any ask(request, _) returned forecasts {
+    request.series == series.name
+      and request.origin == origin
+      and request.horizons.has(horizon)
+      and is_answer_to(answer, horizon, forecasts)
+  }
+}
+
+spec fn were_answered(answers: [Answer], series: Series, plan: Plan) -> Bool {
+  every place, answer in answers {
+    not plan.horizons.is_empty()
+      and plan.origins.get(place / plan.horizons.size) is some(origin)
+      and was_answered(answer, series, origin, plan.horizons[place % plan.horizons.size])
+  }
 }
 
 proof fn chunk_is_series(targets: [Target], series_count: Int, plan: Plan, index: Int) {
