@@ -3,7 +3,7 @@ import ./baselines { last_season, last_value }
 import ./forecast { Answer, Forecast, Horizon, Origin, Request, answer_for, is_answer_to }
 import ./plan { Plan, asks_the_same, is_in_order, is_in_time_order }
 import ./report { Report, is_report_on, report_on }
-import ./series { Replay, Series }
+import ./series { Replay, Series, is_known_at }
 import ./targets { Target, has_right_outcome, is_at, is_fair, targets_of }
 
 // The methods begin with the baselines: "last value", and "last season" if the plan has seasons.
@@ -98,6 +98,19 @@ pub fn Bench.run<E>(edit self, take name: Text, forecaster: fn(Request) -> List<
     fails BenchError | E {
   claim if fails { identical(self, old self) }
 
+  // The forecaster gets just what had been published, and is asked about every horizon.
+  claim before ask(request, _) {
+    request.horizons == old @plan.horizons and any one in old @series {
+      one.name == request.series
+        and is_known_at(request.history.figures, one.figures, request.origin.at)
+    }
+  }
+
+  // Nor can it remember the future from an earlier call.
+  claim before ask(request, _) {
+    every ask(earlier, _) returned _ { earlier.origin.at <= request.origin.at }
+  }
+
   // It adds one method and its answers, and changes nothing else.
   claim if succeeds {
     identical(self, Bench { ..old self, methods: @methods, targets: @targets })
@@ -189,12 +202,17 @@ fn collect_answers<E>(
       }
     }
 
+    invariant every ask(earlier, _) returned _ {
+      done > 0 and earlier.origin.at <= plan.origins[done - 1].at
+    }
+
     invariant answers.size == series.size
     invariant every i, row in answers {
       row.size == done * plan.horizons.size and were_answered(row, series[i], plan)
     }
 
     for at, one in series {
+      invariant every ask(earlier, _) returned _ { earlier.origin.at <= origin.at }
       invariant answers.size == series.size
       invariant every i, row in answers {
         row.size == (if i < at { done + 1 } else { done }) * plan.horizons.size
