@@ -36,8 +36,12 @@ pub BenchError is Shown {
 
 // Settles the targets, and runs the baselines on them.
 pub fn Bench.new(take series: List<Series>, plan: Plan) -> Bench fails BenchError {
+  claim succeeds == (are_named_apart(old series) and has_room(plan))
   claim if succeeds {
-    identical(result.series, old series) and asks_the_same(result.plan, plan)
+    identical(result.series, old series)
+      and asks_the_same(result.plan, plan)
+      and result.methods == baselines_of(plan)
+      and result.baseline_count == result.methods.size
   }
 
   check_names(series)
@@ -77,14 +81,22 @@ fn all_targets(series: [Series], plan: Plan) -> List<Target> {
 
 // Forecasters and reports tell series apart by their names.
 fn check_names(series: [Series]) {
+  claim succeeds == are_named_apart(series)
+
   var names = Set<Text>()
-  for one in series {
+  for done, one in series {
+    invariant every name in names {
+      any at in 0..done { series[at].name == name }
+    }
+
     if names.has(one.name) { fail BenchError.repeated_series(one.name) }
     names.add(one.name)
   }
 }
 
 fn check_periods(plan: Plan) {
+  claim succeeds == has_room(plan)
+
   farthest = plan.horizons.max() else return
   for origin in plan.origins {
     if origin.period.checked_add(farthest) is none { fail BenchError.period_too_large(origin) }
@@ -97,6 +109,7 @@ fn check_periods(plan: Plan) {
 pub fn Bench.run<E>(edit self, take name: Text, forecaster: fn(Request) -> List<Forecast> fails E)
     fails BenchError | E {
   claim if fails { identical(self, old self) }
+  claim fails == ((old @methods).has(old name) or ask failed _)
 
   // The forecaster gets just what had been published, and is asked about every horizon.
   claim before ask(request, _) {
@@ -243,6 +256,19 @@ fn ask<E>(request: Request, forecaster: fn(Request) -> List<Forecast> fails E) -
 }
 
 // The claims above are written in terms of these definitions.
+
+spec fn are_named_apart(series: [Series]) -> Bool { series.all_distinct(one => one.name) }
+
+// Every target's period fits in an Int.
+spec fn has_room(plan: Plan) -> Bool {
+  every origin in plan.origins {
+    every horizon in plan.horizons { origin.period + horizon <= Int.max_value() }
+  }
+}
+
+spec fn baselines_of(plan: Plan) -> [Text] {
+  if plan.season == 1 { ["last value"] } else { ["last value", "last season"] }
+}
 
 spec fn is_laid_out(targets: [Target], series_count: Int, plan: Plan) -> Bool {
   per_series = plan.origins.size * plan.horizons.size
