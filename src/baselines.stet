@@ -1,16 +1,22 @@
 // The simple methods that a forecaster has to beat. They're ordinary forecasters, so they know no
 // more than any other.
 import ./forecast { Forecast, Request }
-import ./history { History }
+import ./history { Figure, History }
 
 // The number of periods in a season, such as 7 for daily figures with a weekly pattern.
 pub type Season = Int where it >= 1
 
 // Repeats the latest known value from before each target.
-pub fn last_value(request: Request) -> List<Forecast> { last_season(request, 1) }
+pub fn last_value(request: Request) -> List<Forecast> {
+  claim are_repeats(result, request, 1)
+
+  last_season(request, 1)
+}
 
 // Repeats the latest known value that's a whole number of seasons before each target.
 pub fn last_season(request: Request, season: Season) -> List<Forecast> {
+  claim are_repeats(result, request, season)
+
   request.horizons.filter_map(horizon => {
     value = try value_seasons_before(request.history, request.period(horizon), season)
     Forecast { horizon, value }
@@ -20,13 +26,79 @@ pub fn last_season(request: Request, season: Season) -> List<Forecast> {
 // Jumps over gaps, so that a long one costs no more than a short one. A subtraction only overflows
 // where there are no earlier periods to look at.
 fn value_seasons_before(history: History, target: Int, season: Season) -> F64? {
+  claim if result is some(value) {
+    is_repeat(value, history.figures, target, season)
+  } else {
+    not can_repeat(history.figures, target, season)
+  }
+
+  prove every figure in history.figures {
+    if is_seasons_before(figure, target, season) { figure.period <= target - season }
+  }
+
   var wanted = try target.checked_sub(season)
   loop {
     decreases wanted - Int.min_value()
+    invariant wanted < target
+    invariant every figure in history.figures {
+      if is_seasons_before(figure, target, season) { figure.period <= wanted }
+    }
 
     found = try history.at_or_before(wanted)
     offset = (found.period.floor_mod(season) - target.floor_mod(season)).floor_mod(season)
     if offset == 0 { return found.value }
+    prove every figure in history.figures {
+      if is_seasons_before(figure, target, season) { figure.period <= found.period - offset }
+    } by {
+      skips_no_season(figure.period, found.period, target, season)
+    }
+
     wanted = try found.period.checked_sub(offset)
   }
+}
+
+// The claims above are written in terms of these definitions.
+
+// Each forecast repeats the right figure, and a horizon only goes without if there's no such
+// figure.
+spec fn are_repeats(forecasts: [Forecast], request: Request, season: Season) -> Bool {
+  known = request.history.figures
+  (every forecast in forecasts {
+    forecast.range is none
+      and is_repeat(forecast.value, known, request.origin.period + forecast.horizon, season)
+  })
+    and every horizon in request.horizons {
+      if can_repeat(known, request.origin.period + horizon, season) {
+        any forecast in forecasts { forecast.horizon == horizon }
+      }
+    }
+}
+
+spec fn is_repeat(value: F64, known: [Figure], target: Int, season: Season) -> Bool {
+  any figure in known {
+    identical(figure.value, value)
+      and is_seasons_before(figure, target, season)
+      and every other in known {
+        if is_seasons_before(other, target, season) { other.period <= figure.period }
+      }
+  }
+}
+
+spec fn can_repeat(known: [Figure], target: Int, season: Season) -> Bool {
+  any figure in known { is_seasons_before(figure, target, season) }
+}
+
+spec fn is_seasons_before(figure: Figure, target: Int, season: Season) -> Bool {
+  figure.period < target and (target - figure.period) % season == 0
+}
+
+// Going back from `found` to the target's place in the season passes no period that has that place.
+proof fn skips_no_season(period: Int, found: Int, target: Int, season: Int) {
+  require season >= 1, period <= found, (target - period) % season == 0
+
+  claim period <= found - (found.floor_mod(season) - target.floor_mod(season)).floor_mod(season)
+
+  prove period.floor_mod(season) == target.floor_mod(season)
+  prove (found.floor_mod(season) - period.floor_mod(season)).floor_mod(season)
+    == (found - period).floor_mod(season)
 }
