@@ -71,3 +71,38 @@ test "a small error isn't shown as zero" {
   expect [0.0, 1.0, -0.012345, 2e-9, 1e300].map(number => rounded(:value(number)))
     == ["0.00", "1.00", "-0.0123", "2e-9", "1e+300"]
 }
+
+// The proofs stop at the report's fields, so every number here is different.
+test "each field is printed under its own title" {
+  score = Score {
+    method: "guess",
+    missing: 1,
+    invalid: 2,
+    without_range: 3,
+    bias: :value(-4.0),
+    absolute_error: :value(5.0),
+    scaled_error: :overflowed,
+    against_baselines: [:value(6.0), :undefined],
+    coverage: :value(0.875),
+    range_width: :value(7.0),
+  }
+
+  comparison = Comparison {
+    horizon: 9,
+    targets: 100,
+    already_known: 10,
+    no_truth: 20,
+    incomplete: 30,
+    compared: 40,
+    unscaled: 11,
+    ranged: 16,
+    scores: [score],
+  }
+
+  expect "{Report { baselines: ["a", "b"], comparisons: [comparison] }}" == """
+    Horizon 9: compared on 40 of 100 targets (30 lacking a forecast, 20 with no truth, 10 already known), 11 without a scale, ranges on 16
+    method  missing  invalid   bias  error      scaled  vs a       vs b  no range  coverage  width
+    guess         1        2  -4.00   5.00  overflowed  6.00  undefined         3     87.5%   7.00
+
+    """
+}
