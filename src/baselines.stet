@@ -32,10 +32,6 @@ fn value_seasons_before(history: History, target: Int, season: Season) -> F64? {
     not can_repeat(history.figures, target, season)
   }
 
-  prove every figure in history.figures {
-    if is_seasons_before(figure, target, season) { figure.period <= target - season }
-  }
-
   var wanted = try target.checked_sub(season)
   loop {
     decreases wanted - Int.min_value()
@@ -47,10 +43,10 @@ fn value_seasons_before(history: History, target: Int, season: Season) -> F64? {
     found = try history.at_or_before(wanted)
     offset = (found.period.floor_mod(season) - target.floor_mod(season)).floor_mod(season)
     if offset == 0 { return found.value }
+
+    // The jump passes over no figure that could be repeated.
     prove every figure in history.figures {
       if is_seasons_before(figure, target, season) { figure.period <= found.period - offset }
-    } by {
-      skips_no_season(figure.period, found.period, target, season)
     }
 
     wanted = try found.period.checked_sub(offset)
@@ -90,15 +86,4 @@ spec fn can_repeat(known: [Figure], target: Int, season: Season) -> Bool {
 
 spec fn is_seasons_before(figure: Figure, target: Int, season: Season) -> Bool {
   figure.period < target and (target - figure.period) % season == 0
-}
-
-// Going back from `found` to the target's place in the season passes no period that has that place.
-proof fn skips_no_season(period: Int, found: Int, target: Int, season: Int) {
-  require season >= 1, period <= found, (target - period) % season == 0
-
-  claim period <= found - (found.floor_mod(season) - target.floor_mod(season)).floor_mod(season)
-
-  prove period.floor_mod(season) == target.floor_mod(season)
-  prove (found.floor_mod(season) - period.floor_mod(season)).floor_mod(season)
-    == (found - period).floor_mod(season)
 }

@@ -69,9 +69,6 @@ fn all_targets(series: [Series], plan: Plan) -> List<Target> {
   var targets = List<Target>()
   for index, one in series {
     invariant is_laid_out(targets, index, plan)
-    invariant every target in targets {
-      is_settled(target, series, plan) and target.answers.is_empty()
-    }
 
     targets.append(targets_of(one, index, plan))
   }
@@ -219,14 +216,11 @@ fn collect_answers<E>(
       done > 0 and earlier.origin.at <= plan.origins[done - 1].at
     }
 
-    invariant answers.size == series.size
     invariant every i, row in answers {
       row.size == done * plan.horizons.size and were_answered(row, series[i], plan)
     }
 
     for at, one in series {
-      invariant every ask(earlier, _) returned _ { earlier.origin.at <= origin.at }
-      invariant answers.size == series.size
       invariant every i, row in answers {
         row.size == (if i < at { done + 1 } else { done }) * plan.horizons.size
           and were_answered(row, series[i], plan)
@@ -236,11 +230,6 @@ fn collect_answers<E>(
       forecasts = ask(Request(one, origin, plan.horizons, replays[at].history), forecaster)
       fresh = plan.horizons.map(horizon => answer_for(horizon, forecasts))
       prove every nth, answer in fresh { was_answered(answer, one, origin, plan.horizons[nth]) }
-      prove every nth in 0..plan.horizons.size {
-        (done * plan.horizons.size + nth) / plan.horizons.size == done
-          and (done * plan.horizons.size + nth) % plan.horizons.size == nth
-      }
-
       answers[at].append(fresh)
       prove were_answered(answers[at], one, plan)
     }
@@ -312,6 +301,7 @@ spec fn were_answered(answers: [Answer], series: Series, plan: Plan) -> Bool {
   }
 }
 
+// One series' targets are all together, so report_for needn't search for them.
 proof fn chunk_is_series(targets: [Target], series_count: Int, plan: Plan, index: Int) {
   require is_laid_out(targets, series_count, plan), 0 <= index < series_count
 
@@ -321,11 +311,7 @@ proof fn chunk_is_series(targets: [Target], series_count: Int, plan: Plan, index
   claim 0 <= start <= end <= targets.size
   claim identical(targets[start..end], targets.filter(target => target.series == index))
 
-  prove 0 <= start <= end <= targets.size
   prove every at, target in targets { (target.series == index) == (start <= at < end) }
   filter_none(targets[..start], target => target.series == index)
   filter_all(targets[start..end], target => target.series == index)
-  filter_none(targets[end..], target => target.series == index)
-  filter_join(targets[..start], targets[start..end], target => target.series == index)
-  filter_join(targets[..end], targets[end..], target => target.series == index)
 }

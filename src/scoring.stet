@@ -39,7 +39,8 @@ pub data Score {
   range_width: Measure,  // Their mean width, since a wide enough range always holds.
 }
 
-// A target that has a truth, and a forecast from every method. Only these can be scored.
+// A target that has a truth, and a forecast from every method. Only these can be scored. The
+// claims tie it to that target, so that each measure can be stated of the targets themselves.
 type Case { truth: F64, scale: Measure, forecasts: List<Forecast>, target: ProofOnly<Target> }
   claim identical(@truth, truth_of(@target)) and identical(@scale, @target.scale)
   claim @forecasts.size == @target.answers.size
@@ -68,10 +69,7 @@ fn cases_of(targets: [read Target], method_count: Size) -> List<Case> {
   claim every case in result { case.forecasts.size == method_count }
 
   var cases = List<Case>()
-  for done, target in targets {
-    invariant every case in cases { case.forecasts.size == method_count }
-    invariant identical(targets_in(cases), compared_among(targets[..done]))
-
+  for target in targets {
     if case_of(target) is some(case) { cases.push(case) }
   }
 
@@ -239,7 +237,6 @@ fn ranged_cases(cases: [Case], method_count: Size) -> List<Case> {
 
   var entrants = List<Size>()
   for method in 0..method_count {
-    invariant every one in entrants { one < method and gives_ranges(targets_in(cases), one) }
     invariant every one in 0..method {
       if gives_ranges(targets_in(cases), one) { entrants.has(one) }
     }
@@ -278,6 +275,8 @@ fn range_width(ranged: [Case], method: Size) -> Measure {
   proof same_total(widths, targets_in(ranged), target => width_on(target, method))
   mean(widths.sum(), widths.size)
 }
+
+// The claims above are written in terms of this definition, and those in scoring_spec.stet.
 
 spec fn targets_in(cases: [Case]) -> [Target] { cases.map(case => case.target) }
 

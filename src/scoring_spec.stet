@@ -138,6 +138,7 @@ internal spec fn width_over(ranged: [Target], method: Int) -> Measure {
   average(ranged.sum(target => width_on(target, method)), ranged.size)
 }
 
+// A count in a proof has no limit, though a real one always fits in an Int.
 spec fn average(total: F64, count: Int) -> Measure {
   if 0 <= count <= Int.max_value() { mean(total, count) } else { :overflowed }
 }

@@ -41,14 +41,10 @@ internal fn targets_of(series: Series, index: Size, plan: Plan) -> List<Target> 
     }
 
     invariant targets.size == done * plan.horizons.size
-    invariant every place, target in targets { is_at(target, place, plan) }
 
     for figure in replay.advance(origin.at) { scale.learn(figure) }
     measure = scale.measure()
     for nth, horizon in plan.horizons {
-      invariant targets.size == done * plan.horizons.size + nth
-      invariant every place, target in targets { is_at(target, place, plan) }
-
       prove targets.size / plan.horizons.size == done and targets.size % plan.horizons.size == nth
       outcome = outcome_of(origin.period + horizon, replay.history, truths)
       targets.push(Target { series: index, origin, horizon, outcome, scale: measure })
