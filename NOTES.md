@@ -19,11 +19,11 @@ SPEC.md leaves these open. Each line gives the answer that the package takes for
 - A figure published at the very moment of a starting point is known at it.
 - A series is refused if a value isn't finite, or if a period has two different values with one publication time. An exact repeat is accepted.
 - Two series, or two methods, can't share a name. "last value" and "last season" are taken by the baselines that run.
-- A repeated origin or horizon counts once. A horizon may be 0, for a period that has ended but has no figure yet, and can't be negative.
+- A repeated origin or horizon counts once, but two origins that only share a moment both count. A horizon may be 0, for a period that has ended but has no figure yet, and can't be negative.
 - A plan is refused if a target's period wouldn't fit in an Int.
 - The forecaster is asked for every horizon at every origin, even with an empty history or where there will be no truth, since leaving one out would tell it about the future.
 - A forecast for a horizon that wasn't asked for is ignored.
 - A range includes both of its ends. One with an infinite end makes the whole forecast invalid.
 - "last value" repeats the latest known period before the target. "last season" repeats the latest known one that's a whole number of seasons before it, and is missing if there's none. It only runs if the season is longer than 1.
-- The scale only uses pairs of known periods that are exactly one season apart.
+- The scale only uses pairs of known periods that are exactly one season apart. A small scale is still a scale: only one that comes to exactly zero leaves the scaled error undefined.
 - A calendar's weeks begin on Monday.

@@ -84,14 +84,22 @@ A `Measure` is `:value(number)`, `:undefined` if a denominator is zero, or `:ove
 
 ## What's proved, and what's tested
 Proved:
-- The history in a request holds no value or revision published after the request's starting point. It holds every period that had been published by then, once, in order, and in its latest revision.
-- A target's truth is a real figure for its period, and nothing for that period had been published by its starting point.
-- Every method has an answer on record for every target, even if that's "missing". A run that fails changes nothing.
-- Of the targets at a horizon, the compared ones are exactly those with a truth and a forecast from every method, and each method's absolute error is the mean over just those. The heading's counts add up, and each method's missing and invalid counts are exact.
-- Bias and absolute error are undefined exactly when nothing was compared, and scaled error when that's so or a compared target has no scale. The division behind every measure gives undefined exactly when its denominator is zero, and never gives NaN or infinity.
+- **What a forecaster knows.** The history in a request holds no value or revision published after the request's starting point. It holds every period that had been published by then, once, in order, and in its latest revision. Requests come in order of time, and each asks for every horizon.
+- **The targets.** A bench has exactly one for each series, origin and horizon that you gave. One is already known exactly when its period had a figure by its starting point. Any other gets the revision that the plan asks for as its truth, unless the series has none.
+- **The answers.** A run adds one answer to every target, which comes from the request for that series and origin, and it changes nothing else. A method's only forecast for a horizon is taken unchanged, if its numbers are finite and its range isn't backward. With no forecast the answer is missing, and otherwise it's invalid. A run that fails changes nothing.
+- **The report.** `report()` covers every target, and `report_for` just those of the series that you name. At each horizon, the compared targets are exactly those with a truth and a forecast from every method. Every count is exact, and the heading's add up. Each method's bias, absolute error, scaled error and error against each baseline is taken over all the compared targets and no others. Coverage and width are taken over those of them where every method that gives ranges gave one.
+- **Undefined measures.** Bias and absolute error are undefined exactly when nothing was compared, and scaled error when that's so or a compared target's scale is zero or unknown. The division behind every measure gives undefined exactly when its denominator is zero, and never gives NaN or infinity.
+- **The baselines.** Each repeats the latest known figure that's a whole number of seasons before the target, with a season of 1 for the last value. It only gives no forecast if there's no such figure.
+- **Refusals.** A series, a bench or a run is refused for just the reasons in NOTES.md, or because the forecaster failed.
 
-The proofs about `run` are checked with the forecasters in this project: the baselines, the demo's and the large trials'.
+Where the proofs stop:
+- The scaled error is proved to use each target's `scale`. That the scale is the mean change over a season, as known at the origin, is only tested.
+- That a bench runs the right baseline under each name, with the plan's season, is only tested. So are the one-line functions that call your forecaster and that export the baselines.
+- The proofs about `run` are checked with the forecasters in this project: the baselines, the demo's and the large trials'.
+- The measures are proved to be their formulas in F64 arithmetic, added up in the targets' order. Nothing bounds the rounding error.
+- The proofs end at a `Report`'s fields. The printed table is tested by examples, and so is the calendar.
+- The claims are about calls that return. Indexes and integer overflow are checked at run time.
 
-Only tested, mostly against a plain model on random trials with gaps, late figures and revisions: that requests come in order of time, that each answer is filed under its own target and horizon, which revision is taken as the truth, the baselines, the scale, and the values of the other measures. The calendar and the printed table are tested by examples.
+Whole trials are also tested against a plain model. The random series have gaps, late figures and revisions, and values that are negative, tiny or huge, and the methods give every kind of unusable answer.
 
 test/large.stet runs ten years of hourly figures from every hour, and 1,000 series at once. Each has over half a million targets, and takes under two seconds and about 250 MB.
