@@ -1,11 +1,10 @@
 // Compares the methods at one horizon.
-import ./forecast { Answer, Forecast, Horizon, Range }
+import ./forecast { Forecast, Horizon, Range }
 import ./measure { Measure, mean, ratio }
 import ./scoring_spec {
-  coverage_over, width_over, held_on, width_on, range_on, is_ranged, ranged_among, gives_ranges,
-  unranged_among, bias_over, compared_among, error_on, error_over, forecast_on, has_right_counts,
-  has_right_errors, missing_among, invalid_among, is_comparable, is_comparison_of, lacks_scale,
-  scaled_error_on, scaled_error_over, truth_of,
+  bias_over, compared_among, coverage_over, error_on, error_over, forecast_on, gives_ranges,
+  held_on, invalid_among, is_comparable, is_comparison_of, is_ranged, missing_among, range_on,
+  ranged_among, scaled_error_on, scaled_error_over, truth_of, unranged_among, width_on, width_over,
 }
 import ./targets { Target }
 

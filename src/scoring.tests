@@ -1,3 +1,4 @@
+import ./forecast { Answer }
 import ./samples { figure, morning }
 import ./targets { Outcome }
 

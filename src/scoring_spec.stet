@@ -35,7 +35,7 @@ internal spec fn is_comparable(target: Target) -> Bool {
   target.outcome is :truth(_) and every answer in target.answers { answer is :given(_) }
 }
 
-internal spec fn has_right_counts(comparison: Comparison, targets: [Target]) -> Bool {
+spec fn has_right_counts(comparison: Comparison, targets: [Target]) -> Bool {
   comparison.targets == targets.size
     and comparison.already_known == targets.count(target => target.outcome is :already_known)
     and comparison.no_truth == targets.count(target => target.outcome is :no_truth)
@@ -63,12 +63,7 @@ spec fn answer_due(target: Target, method: Int) -> Answer? {
   if target.outcome is :truth(_) { target.answers.get(method) } else { none }
 }
 
-internal spec fn has_right_errors(
-  score: Score,
-  method: Int,
-  baselines: Int,
-  compared: [Target],
-) -> Bool {
+spec fn has_right_errors(score: Score, method: Int, baselines: Int, compared: [Target]) -> Bool {
   identical(score.bias, bias_over(compared, method))
     and identical(score.absolute_error, error_over(compared, method))
     and identical(score.scaled_error, scaled_error_over(compared, method))
@@ -143,7 +138,7 @@ spec fn average(total: F64, count: Int) -> Measure {
   if 0 <= count <= Int.max_value() { mean(total, count) } else { :overflowed }
 }
 
-internal spec fn lacks_scale(target: Target) -> Bool {
+spec fn lacks_scale(target: Target) -> Bool {
   target.scale is :undefined or (target.scale is :value(scale) and scale == 0.0)
 }
 
