@@ -1,5 +1,9 @@
-// Runs trials of a realistic size, in the shapes that would show up any quadratic work.
-import backtest { Bench, Figure, Forecast, Origin, Plan, Series }
+// Runs trials of a realistic size, and checks their reports and how long they take.
+import backtest { Bench, Figure, Forecast, Horizon, Origin, Plan, Series }
+import tasks
+
+// This is over ten times what a trial should take, to allow for a slow machine.
+const limits = tasks.Limits { cpu: :total(12s) }
 
 fn hour(number: Int) -> Moment { Moment.epoch() + 1h * number }
 
@@ -14,34 +18,76 @@ fn rising(name: Str, size: Int) -> Series {
   Series(name, figures)
 }
 
-// The older half of the history turns up in one batch, after the newer half.
-fn backfilled(size: Int) -> Series {
+fn shops(count: Size, size: Int) -> List<Series> {
+  List.filled_by(count, n => rising("shop {n.zero_pad(6)}", size))
+}
+
+// The older half of the history turns up late, at the hour that `arrival` gives for each period.
+fn backfilled(size: Int, arrival: fn(Int) -> Int) -> Series {
   Series("backfilled", List.filled_by(size, period => Figure {
     period,
-    published: hour(if period < size / 2 { size - 50 } else { period + 1 }),
+    published: hour(if period < size / 2 { arrival(period) } else { period + 1 }),
     value: F64(period),
   }))
 }
 
-fn check(title: Str, take series: List<Series>, first: Int, count: Size, last_value_bias: F64) {
-  start = Clock.monotonic()
+// There are only figures from 09:00 to 17:00, so the last value is 17 too low once a day.
+fn office(size: Int) -> Series {
+  open_hours = List.filled_by(size, period => period).filter(period => 9 <= period % 24 < 17)
+  Series("office", open_hours.map(period => {
+    Figure { period, published: hour(period + 1), value: F64(period) }
+  }))
+}
+
+fn hourly(first: Int, count: Size) -> Plan {
   origins = List.filled_by(count, n => Origin { at: hour(first + n), period: first + n - 1 })
-  var bench = Bench(series, Plan { origins, horizons: [1, 2, 3, 6, 12, 24], season: 24 })
+  Plan { origins, horizons: [1, 2, 3, 6, 12, 24], season: 24 }
+}
+
+// `compared` is for each series and horizon, and `bias` is the last value's at horizon 1.
+fn run_trial(series: [Series], plan: Plan, compared: Int, bias: F64) -> Int {
+  var bench = Bench(copy series, plan)
   bench.run("exact", request => {
     request.horizons.map(horizon => Forecast { horizon, value: F64(request.period(horizon)) })
   })
 
   report = bench.report()
-  is_right = report.comparisons.all(comparison => comparison.compared == bench.series.size * count)
-    and report.score("exact", 24)?.scaled_error == :value(0.0)
-    and report.score("last value", 1)?.bias == :value(last_value_bias)
-    and bench.series.all(one => bench.report_for(one.name)?.comparisons[0].compared == count)
-  if not is_right { panic("{title} gave the wrong report:\n{report}") }
-  Console.print("{title}: {bench.targets.size} targets in {Clock.monotonic() - start}")
+  is_right = report.comparisons.all(comparison => comparison.compared == series.size * compared)
+    and report.comparisons.all(comparison => comparison.scores.last()?.scaled_error == :value(0.0))
+    and report.score("last value", 1)?.bias == :value(bias)
+    and series.all(one => bench.report_for(one.name)?.comparisons[0].compared == compared)
+  if not is_right { panic("the report is wrong:\n{report}") }
+  bench.targets.size
 }
 
-fn main() {
-  check("ten years of hours", [rising("load", 87_700)], 50, 87_600, -2.0)
-  check("1,000 series", List.filled_by(1000, n => rising("shop {n}", 400)), 200, 100, -2.0)
-  check("a backfill", [backfilled(175_200)], 175_100, 70, -1.0)
+fn passes(title: Str, series: [Series], plan: Plan, compared: Int, bias: F64) -> Bool {
+  start = Clock.monotonic()
+  targets = tasks.isolated(
+    limits: limits,
+    () => run_trial(series, plan, compared, bias),
+  ) catch tasks.StopReport(stop) {
+    Console.print("{title}: {stop}")
+    return false
+  }
+
+  Console.print("{title}: {targets} targets in {Clock.monotonic() - start}")
+  true
+}
+
+fn main() -> u8 {
+  at_once = backfilled(175_200, _ => 175_150)
+  by_the_day = backfilled(175_200, period => 175_200 - period / 24 * 24)
+  far_ahead = Plan { ..hourly(50, 15), horizons: List.filled_by(35_040, n => Horizon(n + 1)) }
+  brief = Plan { ..hourly(3, 1), horizons: [1], season: 1 }
+  results = [
+    passes("ten years of hours", [rising("load", 87_700)], hourly(50, 87_600), 87_600, -2.0),
+    passes("ten years of office hours", [office(87_700)], hourly(50, 87_600), 29_200, -3.0),
+    passes("35,040 horizons", [rising("load", 36_000)], far_ahead, 15, -2.0),
+    passes("1,000 series", shops(1000, 400), hourly(200, 100), 100, -2.0),
+    passes("200,000 series", shops(200_000, 4), brief, 1, -2.0),
+    passes("a backfill", [at_once], hourly(175_100, 70), 70, -1.0),
+    passes("a backfill of a day each day", [by_the_day], hourly(87_650, 87_500), 87_500, -1.0),
+  ]
+
+  if results.has(false) { 1 } else { 0 }
 }
