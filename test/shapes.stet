@@ -1,0 +1,102 @@
+// A trial's cost should follow from how many figures and targets it has, whatever its shape. This
+// runs every mix of the shapes below at one size, and none may take far longer than a plain one.
+import backtest { Bench, Figure, Horizon, Origin, Plan, Series, last_season }
+import tasks
+
+const size = 100_000  // Both the periods and the targets, over all the series.
+const season = 7
+
+// This is generous, since timings are noisy.
+const allowed_slowdown = 25
+
+// Which periods have no figure. A slot is a place in the season, such as Sundays.
+type Gaps = no_gaps | empty_slots | abandoned_slots | suspended_slots | long_outage
+
+// When the figures are published. A backfill brings the older half, in 1,000 batches.
+type Timing = prompt | all_at_first | backfill_forward | backfill_backward | far_end_first
+
+// What the targets are spread over.
+type Spread = origins | horizons | series
+
+data Shape { gaps: Gaps, timing: Timing, spread: Spread }
+
+fn hour(number: Int) -> Moment { Moment.epoch() + 1h * number }
+
+fn Gaps.omits(self, period: Int, length: Int) -> Bool {
+  is_weekend = period % season >= 5
+  match self {
+    :no_gaps => false
+    :empty_slots => is_weekend
+    :abandoned_slots => is_weekend and period >= season
+    :suspended_slots => is_weekend and season <= period < length - season
+    :long_outage => length / 4 < period < length * 3 / 4
+  }
+}
+
+fn Timing.hour_of(self, period: Int, length: Int) -> Int {
+  half = length / 2
+  batch_start = period - period % max(half / 1000, 1)
+  match self {
+    :all_at_first => 0
+    :backfill_forward if period < half => half + batch_start
+    :backfill_backward if period < half => length - batch_start
+    :far_end_first if period >= length - season => 0
+    else => period + 1
+  }
+}
+
+fn run_trial(shape: Shape) {
+  series_count = if shape.spread is :series { size } else { 1 }
+  horizon_count = if shape.spread is :horizons { size / 2 } else { 1 }
+  origin_count = size / series_count / horizon_count
+  length = size / series_count
+
+  var figures = List<Figure>()
+  for period in 0..length {
+    if shape.gaps.omits(period, length) { continue }
+    published = hour(shape.timing.hour_of(period, length))
+    figures.push(Figure { period, published, value: F64(period) })
+  }
+
+  origins = List.filled_by(origin_count, n => {
+    start = n * length / origin_count
+    Origin { at: hour(start), period: start - 1 }
+  })
+
+  plan = Plan { origins, horizons: List.filled_by(horizon_count, n => Horizon(n + 1)), season }
+  var bench = Bench(List.filled_by(series_count, n => Series(n.zero_pad(6), figures)), plan)
+  bench.run("built on a baseline", request => last_season(request, season))
+  pooled = bench.report().comparisons.sum(comparison => comparison.targets)
+  reports = bench.series.count(one => bench.report_for(one.name) is not none)
+  if pooled != size or reports != series_count { panic("{shape} lost some targets") }
+}
+
+fn all_shapes() -> List<Shape> {
+  // Series of one period each have no room for gaps or backfills.
+  var shapes: List<Shape> = [Shape { gaps: :no_gaps, timing: :prompt, spread: :series }]
+  for gaps in Gaps.all {
+    for timing in Timing.all {
+      for spread in [Spread.origins, :horizons] { shapes.push(Shape { gaps, timing, spread }) }
+    }
+  }
+
+  shapes
+}
+
+fn main() -> u8 {
+  // The limit is on CPU time, so a busy machine can only make it looser.
+  start = Clock.monotonic()
+  run_trial(Shape { gaps: :no_gaps, timing: :prompt, spread: :origins })
+  limits = tasks.Limits { cpu: :total((Clock.monotonic() - start) * allowed_slowdown) }
+
+  var failures = 0
+  for shape in all_shapes() {
+    tasks.isolated(limits: limits, () => run_trial(shape)) catch tasks.StopReport(stop) {
+      Console.print("{shape}: {stop}")
+      failures += 1
+    }
+  }
+
+  Console.print("{failures} of {all_shapes().size} shapes failed")
+  if failures > 0 { 1 } else { 0 }
+}
