@@ -1,6 +1,6 @@
 // Runs forecasters over one set of targets, and collects their answers.
 import ./baselines { last_season, last_value }
-import ./forecast { Answer, Forecast, Horizon, Origin, Request, answer_for, is_answer_to }
+import ./forecast { Answer, Forecast, Horizon, Origin, Request, answers_for, is_answer_to }
 import ./plan { Plan, asks_the_same, is_in_order, is_in_time_order }
 import ./report { Report, is_report_on, report_on }
 import ./series { Replay, Series, is_known_at }
@@ -228,7 +228,7 @@ fn collect_answers<E>(
 
       _ = replays[at].advance(origin.at)
       forecasts = ask(Request(one, origin, plan.horizons, replays[at].history), forecaster)
-      fresh = plan.horizons.map(horizon => answer_for(horizon, forecasts))
+      fresh = answers_for(plan.horizons, forecasts)
       prove every nth, answer in fresh { was_answered(answer, one, origin, plan.horizons[nth]) }
       answers[at].append(fresh)
       prove were_answered(answers[at], one, plan)

@@ -44,13 +44,23 @@ pub data Forecast { horizon: Horizon, value: F64, range: Range? = none }
 // What a method had to say about one target.
 pub type Answer = given(Forecast) | missing | invalid
 
-// Picks one horizon's answer out of what a forecaster returned.
-internal fn answer_for(horizon: Horizon, forecasts: [Forecast]) -> Answer {
-  claim is_answer_to(result, horizon, forecasts)
+// Picks each horizon's answer out of what a forecaster returned.
+internal fn answers_for(horizons: [Horizon], forecasts: [Forecast]) -> List<Answer> {
+  claim result.size == horizons.size
+  claim every nth, answer in result { is_answer_to(answer, horizons[nth], forecasts) }
 
-  at = forecasts.find_where(forecast => forecast.horizon == horizon) else return :missing
-  is_repeated = forecasts[at + 1..].any(forecast => forecast.horizon == horizon)
-  if is_repeated or not is_usable(forecasts[at]) { :invalid } else { :given(forecasts[at]) }
+  var answers = Map<Horizon, Answer>()
+  for done, forecast in forecasts {
+    invariant every _, answer in answers { answer is not :missing }
+    invariant every horizon: Horizon {
+      is_answer_to(answers.get(horizon) else :missing, horizon, forecasts[..done])
+    }
+
+    is_valid = is_usable(forecast) and not answers.has(forecast.horizon)
+    answers[forecast.horizon] = if is_valid { :given(forecast) } else { :invalid }
+  }
+
+  horizons.map(horizon => answers.get(horizon) else :missing)
 }
 
 fn is_usable(forecast: Forecast) -> Bool {

@@ -1,25 +1,23 @@
 test "a forecast is matched by its horizon, in any order" {
   near = Forecast { horizon: 1, value: 5.0 }
   far = Forecast { horizon: 3, value: 7.0, range: Range { low: 7.0, high: 7.0 } }
-  expect answer_for(1, [far, near]) == :given(near)
-  expect answer_for(3, [far, near]) == :given(far)
-  expect answer_for(2, [far, near]) == :missing
+  expect answers_for([1, 2, 3], [far, near]) == [:given(near), :missing, :given(far)]
 }
 
 test "two forecasts for one horizon are invalid" {
   forecasts = [Forecast { horizon: 1, value: 5.0 }, Forecast { horizon: 1, value: 6.0 }]
-  expect answer_for(1, forecasts) == :invalid
+  expect answers_for([1], forecasts) == [:invalid]
 }
 
 test "a value that isn't finite is invalid" {
   value = each(F64.nan(), F64.infinity(), -F64.infinity())
-  expect answer_for(1, [Forecast { horizon: 1, value }]) == :invalid
+  expect answers_for([1], [Forecast { horizon: 1, value }]) == [:invalid]
 }
 
 test "a range that's backward or isn't finite is invalid" {
   (low, high) = each((2.0, 1.0), (F64.nan(), 1.0), (-F64.infinity(), 1.0), (1.0, F64.infinity()))
-  expect answer_for(1, [Forecast { horizon: 1, value: 1.0, range: Range { low, high } }])
-    == :invalid
+  expect answers_for([1], [Forecast { horizon: 1, value: 1.0, range: Range { low, high } }])
+    == [:invalid]
 }
 
 test "a range holds both of its ends" {
@@ -31,5 +29,5 @@ test "any finite forecast is taken as it is" {
   value = each(-1.7e308, -2.5, 0.0, 5e-324, 1.7e308)
   range = each(none, some(Range { low: -9.0, high: -8.0 }))
   forecast = Forecast { horizon: 1, value, range }
-  expect answer_for(1, [forecast]) == :given(forecast)
+  expect answers_for([1], [forecast]) == [:given(forecast)]
 }
