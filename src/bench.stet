@@ -13,8 +13,10 @@ pub type Bench {
   pub readonly plan: Plan,
   pub readonly methods: List<Text>,
   pub readonly targets: List<Target>,
+  series_by_name: Map<Text, Size>,
   baseline_count: Size = 0,
 }
+  claim is_index_of(@series_by_name, @series)
   claim is_in_order(@plan)
   // There's one target for each series, origin and horizon.
   claim is_laid_out(@targets, @series.size, @plan)
@@ -44,11 +46,11 @@ pub fn Bench.new(take series: List<Series>, plan: Plan) -> Bench fails BenchErro
       and result.baseline_count == result.methods.size
   }
 
-  check_names(series)
+  series_by_name = index_by_name(series)
   check_periods(plan)
   in_order = plan.in_order()
   targets = all_targets(series, in_order)
-  var bench = Bench { series, plan: in_order, methods: [], targets }
+  var bench = Bench { series, plan: in_order, methods: [], targets, series_by_name }
   bench.run("last value", last_value)
   if plan.season > 1 {
     bench.run("last season", request => last_season(request, plan.season))
@@ -77,18 +79,19 @@ fn all_targets(series: [Series], plan: Plan) -> List<Target> {
 }
 
 // Forecasters and reports tell series apart by their names.
-fn check_names(series: [Series]) {
+fn index_by_name(series: [Series]) -> Map<Text, Size> {
   claim succeeds == are_named_apart(series)
+  claim if succeeds { is_index_of(result, series) }
 
-  var names = Set<Text>()
-  for done, one in series {
-    invariant every name in names {
-      any at in 0..done { series[at].name == name }
-    }
+  var index = Map<Text, Size>()
+  for at, one in series {
+    invariant is_index_of(index, series[..at])
 
-    if names.has(one.name) { fail BenchError.repeated_series(one.name) }
-    names.add(one.name)
+    if index.has(one.name) { fail BenchError.repeated_series(one.name) }
+    index[one.name] = at
   }
+
+  index
 }
 
 fn check_periods(plan: Plan) {
@@ -182,7 +185,7 @@ pub fn Bench.report_for(self, series: Str) -> Report? {
     }
   }
 
-  index = try @series.find_where(one => one.name == series)
+  index = try @series_by_name.get(series)
   targets = @targets.chunk(index, @plan.origins.size * @plan.horizons.size)
   proof chunk_is_series(@targets, @series.size, @plan, index)
   report_on(targets, @plan.horizons, @methods, @baseline_count)
@@ -247,6 +250,11 @@ fn ask<E>(request: Request, forecaster: fn(Request) -> List<Forecast> fails E) -
 // The claims above are written in terms of these definitions.
 
 spec fn are_named_apart(series: [Series]) -> Bool { series.all_distinct(one => one.name) }
+
+spec fn is_index_of(index: Map<Text, Size>, series: [Series]) -> Bool {
+  (every name, at in index { at < series.size and series[at].name == name })
+    and every at, one in series { index.get(one.name) == at }
+}
 
 // Every target's period fits in an Int.
 spec fn has_room(plan: Plan) -> Bool {
