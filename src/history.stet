@@ -7,9 +7,7 @@ pub data Figure { period: Int, published: Moment, value: F64 }
 
 // One figure for each known period, oldest period first. There may be gaps between periods.
 pub type History { pub readonly figures: List<Figure> }
-  claim every i in 0..@figures.size {
-    every j in 0..i { @figures[j].period < @figures[i].period }
-  }
+  claim is_in_period_order(@figures)
 
 internal fn History.empty() -> History { History { figures: [] } }
 
@@ -31,22 +29,38 @@ internal fn History.learn_all(edit self, batch: [Figure]) {
 }
 
 // Inserting old periods one by one would move all the later ones each time. So those are taken off
-// once, and put back in order with the new ones.
+// once, and put back in whole runs between the new ones.
 fn History.add_periods(edit self, fresh: [Figure]) {
   claim has_learned(@figures, old @figures, fresh)
 
-  oldest = fresh.min_by(figure => figure.period)?.period else return
+  pending = fresh.sorted_by(figure => figure.period)
+  oldest = pending.first()?.period else return
   later = @figures.split_off(@figures.partition_point(known => known.period < oldest))
-  pending = by_period(later, fresh)
-  @learn_each(pending)
+  var restored = 0
+  for done, figure in pending {
+    invariant 0 <= restored <= later.size and are_before(@figures, later[restored..])
+    invariant every known in @figures { is_among(known, old @figures) or is_among(known, fresh) }
+    invariant every before in old @figures {
+      has_caught_up_with(@figures, before) or is_among(before, later[restored..])
+    }
+
+    invariant every one in pending[..done] { has_caught_up_with(@figures, one) }
+
+    end = restored + later[restored..].partition_point(known => known.period <= figure.period)
+    @append(later[restored..end])
+    @learn(figure)
+    restored = end
+  }
+
+  @append(later[restored..])
 }
 
-fn by_period(some_figures: [Figure], others: [Figure]) -> List<Figure> {
-  claim every figure in result { is_among(figure, some_figures) or is_among(figure, others) }
-  claim every figure in some_figures { is_among(figure, result) }
-  claim every figure in others { is_among(figure, result) }
+fn History.append(edit self, run: [Figure]) {
+  proved require is_in_period_order(run) and are_before(@figures, run)
 
-  (some_figures + others).sorted_by(figure => figure.period)
+  claim has_learned(@figures, old @figures, run)
+
+  @figures.extend(run)
 }
 
 fn History.learn_each(edit self, batch: [Figure]) {
@@ -97,6 +111,18 @@ pub fn History.get(self, period: Int) -> F64? {
 }
 
 // The claims above are written in terms of these definitions.
+
+spec fn is_in_period_order(figures: [Figure]) -> Bool {
+  every i in 0..figures.size {
+    every j in 0..i { figures[j].period < figures[i].period }
+  }
+}
+
+spec fn are_before(earlier: [Figure], later: [Figure]) -> Bool {
+  every one in earlier {
+    every other in later { one.period < other.period }
+  }
+}
 
 pub spec fn is_among(figure: Figure, figures: [Figure]) -> Bool {
   any other in figures { identical(other, figure) }
