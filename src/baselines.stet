@@ -2,6 +2,7 @@
 // more than any other.
 import ./forecast { Forecast, Request }
 import ./history { Figure, History }
+import ./slots { Slots }
 
 // The number of periods in a season, such as 7 for daily figures with a weekly pattern.
 pub type Season = Int where it >= 1
@@ -18,20 +19,25 @@ pub fn last_season(request: Request, season: Season) -> List<Forecast> {
   claim are_repeats(result, request, season)
 
   request.horizons.filter_map(horizon => {
-    value = try value_seasons_before(request.history, request.period(horizon), season)
+    value =
+      try value_seasons_before(request.history, request.slots, request.period(horizon), season)
     Forecast { horizon, value }
   })
 }
 
-// Jumps over gaps, so that a long one costs no more than a short one. A subtraction only overflows
-// where there are no earlier periods to look at.
-fn value_seasons_before(history: History, target: Int, season: Season) -> F64? {
+// Jumps over gaps, so that a long one costs no more than a short one. If only the target's slot
+// lacks figures, that takes the index, and a season other than the plan's goes back one at a time.
+// A subtraction only overflows where there are no earlier periods to look at.
+fn value_seasons_before(history: History, slots: Slots, target: Int, season: Season) -> F64? {
+  proved require slots.covers(history.figures)
+
   claim if result is some(value) {
     is_repeat(value, history.figures, target, season)
   } else {
     not can_repeat(history.figures, target, season)
   }
 
+  slot = target.floor_mod(season)
   var wanted = try target.checked_sub(season)
   loop {
     decreases wanted - Int.min_value()
@@ -41,7 +47,7 @@ fn value_seasons_before(history: History, target: Int, season: Season) -> F64? {
     }
 
     found = try history.at_or_before(wanted)
-    offset = (found.period.floor_mod(season) - target.floor_mod(season)).floor_mod(season)
+    offset = (found.period.floor_mod(season) - slot).floor_mod(season)
     if offset == 0 { return found.value }
 
     // The jump passes over no figure that could be repeated.
@@ -50,6 +56,7 @@ fn value_seasons_before(history: History, target: Int, season: Season) -> F64? {
     }
 
     wanted = try found.period.checked_sub(offset)
+    if season == slots.season { wanted = try slots.at_or_before(slot, wanted) }
   }
 }
 

@@ -1,6 +1,6 @@
 import ./forecast { Horizon, Origin }
 import ./samples { day, figure }
-import ./series { Series }
+import ./series { Replay, Series }
 
 // Each period's value is its own number, so a forecast shows which period it repeats.
 fn series_of(periods: [Int]) -> Series {
@@ -14,8 +14,10 @@ fn points(
   forecaster: fn(Request) -> List<Forecast>,
 ) -> List<(Int, F64)> {
   series = series_of(periods)
-  history = series.known_at(day(0))
-  forecaster(Request(series, Origin { at: day(0), period: 6 }, horizons, history))
+  var replay = Replay(series, 3)
+  _ = replay.advance(day(0))
+  origin = Origin { at: day(0), period: 6 }
+  forecaster(Request(series, origin, horizons, replay.history, replay.slots))
     .map(forecast => (Int(forecast.horizon), forecast.value))
 }
 
@@ -34,8 +36,18 @@ test "a gap falls back on an earlier season, or else gives no forecast" {
 
 test "an empty history gives no forecasts" { expect points([], [1], last_value).is_empty() }
 
-test "it agrees with a plain search" (periods: List<Int>, target: Int, season: Season) {
+// The index may be of this season, or of another.
+fn agrees_with_plain_search(periods: [Int], target: Int, season: Season) -> Bool {
   earlier = periods.filter(period => period < target and (i128(target) - period) % season == 0)
-  history = series_of(periods).known_at(day(0))
-  expect value_seasons_before(history, target, season) == earlier.max().map(n => F64(n))
+  series = series_of(periods)
+  [season, 1, 2].all(indexed => {
+    var replay = Replay(series, indexed)
+    _ = replay.advance(day(0))
+    value_seasons_before(replay.history, replay.slots, target, season)
+      == earlier.max().map(n => F64(n))
+  })
+}
+
+test "it agrees with a plain search" (periods: List<Int>, target: Int, season: Season) {
+  expect agrees_with_plain_search(periods, target, season)
 }

@@ -207,7 +207,8 @@ fn collect_answers<E>(
     }
   }
 
-  var replays = series.map(one => Replay(one)), answers = List.filled(series.size, List<Answer>())
+  var replays = series.map(one => Replay(one, plan.season))
+  var answers = List.filled(series.size, List<Answer>())
   for done, origin in plan.origins {
     invariant every replay in replays {
       every known in replay.history.figures {
@@ -230,7 +231,8 @@ fn collect_answers<E>(
       }
 
       _ = replays[at].advance(origin.at)
-      forecasts = ask(Request(one, origin, plan.horizons, replays[at].history), forecaster)
+      request = Request(one, origin, plan.horizons, replays[at].history, replays[at].slots)
+      forecasts = ask(request, forecaster)
       fresh = answers_for(plan.horizons, forecasts)
       prove every nth, answer in fresh { was_answered(answer, one, origin, plan.horizons[nth]) }
       answers[at].append(fresh)

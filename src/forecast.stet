@@ -1,6 +1,7 @@
 // What a forecaster is given, and what it gives back.
 import ./history { History }
 import ./series { Series, is_known_at }
+import ./slots { Slots }
 
 // A distance ahead, in periods. 0 is the starting point's own period, whose figure may not be out
 // yet.
@@ -17,18 +18,22 @@ pub type Request {
   pub readonly origin: Origin,
   pub readonly horizons: [Horizon],
   pub readonly history: read History,
+  internal readonly slots: read Slots,
 }
   claim every figure in @history.figures { figure.published <= @origin.at }
+  claim @slots.covers(@history.figures)
 
 internal fn Request.new(
   series: Series,
   origin: Origin,
   horizons: [Horizon],
   history: History,
+  slots: Slots,
 ) -> Request {
   proved require is_known_at(history.figures, series.figures, origin.at)
+  proved require slots.covers(history.figures)
 
-  Request { series: series.name, origin, horizons, history }
+  Request { series: series.name, origin, horizons, history, slots }
 }
 
 // Returns the period that a forecast at this horizon is for.

@@ -1,5 +1,7 @@
 // A series with all of its revisions, and the replay of it through time.
+import ./baselines { Season }
 import ./history { Figure, History, has_caught_up_with, is_among }
+import ./slots { Slots }
 
 pub type Series { pub readonly name: Text, pub readonly figures: List<Figure> }
   claim is_in_published_order(@figures)
@@ -73,12 +75,14 @@ internal type Replay {
   internal readonly log: [Figure],
   seen: Size,
   internal readonly history: History,
+  internal readonly slots: Slots,
 }
+  claim @slots.covers(@history.figures)
   claim is_in_published_order(@log)
   claim @seen <= @log.size and is_latest_of(@history.figures, @log[..@seen])
 
-internal fn Replay.new(series: Series) -> Replay {
-  Replay { log: series.figures, seen: 0, history: History.empty() }
+internal fn Replay.new(series: Series, season: Season = 1) -> Replay {
+  Replay { log: series.figures, seen: 0, history: History.empty(), slots: Slots(season) }
 }
 
 // Brings the history up to `moment`, and returns the figures that this took in. It can't go back.
@@ -91,6 +95,7 @@ internal fn Replay.advance(edit self, moment: Moment) -> [Figure] {
   start = @seen
   while @seen < @log.size and @log[@seen].published <= moment { @seen += 1 }
   @history.learn_all(@log[start..@seen])
+  @slots.learn_all(@log[start..@seen])
   @log[start..@seen]
 }
 

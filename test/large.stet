@@ -2,7 +2,7 @@
 import backtest { Bench, Figure, Forecast, Horizon, Origin, Plan, Series }
 import tasks
 
-// This is over ten times what a trial should take, to allow for a slow machine.
+// This is six times what the slowest trial should take, to allow for a slow machine.
 const limits = tasks.Limits { cpu: :total(12s) }
 
 fn hour(number: Int) -> Moment { Moment.epoch() + 1h * number }

@@ -1,0 +1,50 @@
+// An index of the known periods by their slot, which is their place in the season, such as Sundays.
+// It finds a slot's latest figure at once, however long the slot has gone without one.
+import sorted { SortedMap }
+import ./baselines { Season }
+import ./history { Figure }
+
+// Each key is a slot and a period. A season of 1 has only one slot, so nothing is kept for it.
+internal type Slots { internal readonly season: Season, periods: SortedMap<(Int, Int), ()> }
+  claim @periods.is_valid()
+
+internal fn Slots.new(season: Season) -> Slots { Slots { season, periods: SortedMap.new() } }
+
+internal fn Slots.learn_all(edit self, batch: [Figure]) {
+  claim @season == old @season and @covers(batch)
+  claim every period: Int {
+    if (old self).has(period) { @has(period) }
+  }
+
+  if @season == 1 { return }
+  for figure in batch {
+    _ = @periods.put((figure.period.floor_mod(@season), figure.period), ())
+  }
+}
+
+// Returns the slot's latest period that isn't after `limit`.
+internal fn Slots.at_or_before(self, slot: Int, limit: Int) -> Int? {
+  proved require @season > 1
+
+  claim if result is some(found) { found <= limit }
+  claim every period: Int {
+    if @has(period) and period.floor_mod(@season) == slot and period <= limit {
+      result is some(found) and period <= found
+    }
+  }
+
+  (found_slot, period) = try @periods.iter().at_most((slot, limit)).descending().first()?.key
+  if found_slot == slot { period } else { none }
+}
+
+// The claims above are written in terms of these definitions.
+
+internal spec fn Slots.has(self, period: Int) -> Bool {
+  @season == 1 or any entry in @periods.entries() {
+    entry.key.0 == period.floor_mod(@season) and entry.key.1 == period
+  }
+}
+
+internal spec fn Slots.covers(self, figures: [Figure]) -> Bool {
+  every figure in figures { @has(figure.period) }
+}
