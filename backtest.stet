@@ -43,8 +43,14 @@ pub type Comparison = scoring.Comparison
 pub type Score = scoring.Score
 
 // The baselines, for a forecaster that builds on one or falls back on it.
-pub fn last_value(request: Request) -> List<Forecast> { baselines.last_value(request) }
+pub fn last_value(request: Request) -> List<Forecast> {
+  claim baselines.are_repeats(result, request, 1)
+
+  baselines.last_value(request)
+}
 
 pub fn last_season(request: Request, season: Season) -> List<Forecast> {
+  claim baselines.are_repeats(result, request, season)
+
   baselines.last_season(request, season)
 }

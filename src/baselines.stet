@@ -62,14 +62,15 @@ fn value_seasons_before(history: History, slots: Slots, target: Int, season: Sea
 
 // The claims above are written in terms of these definitions.
 
-// Each forecast repeats the right figure, and a horizon only goes without if there's no such
-// figure.
-spec fn are_repeats(forecasts: [Forecast], request: Request, season: Season) -> Bool {
+// A horizon gets one forecast, which repeats the right figure. It only goes without if there's no
+// such figure. A second one would make the baseline invalid, and take the target from every method.
+pub spec fn are_repeats(forecasts: [Forecast], request: Request, season: Season) -> Bool {
   known = request.history.figures
-  (every forecast in forecasts {
-    forecast.range is none
-      and is_repeat(forecast.value, known, request.origin.period + forecast.horizon, season)
-  })
+  forecasts.all_distinct(forecast => forecast.horizon)
+    and (every forecast in forecasts {
+      forecast.range is none
+        and is_repeat(forecast.value, known, request.origin.period + forecast.horizon, season)
+    })
     and every horizon in request.horizons {
       if can_repeat(known, request.origin.period + horizon, season) {
         any forecast in forecasts { forecast.horizon == horizon }

@@ -199,7 +199,7 @@ fn collect_answers<E>(
   plan: Plan,
   forecaster: fn(Request) -> List<Forecast> fails E,
 ) -> List<List<Answer>> fails E {
-  proved require is_in_time_order(plan.origins)
+  proved require is_in_order(plan)
 
   claim if succeeds {
     result.size == series.size and every at, row in result {

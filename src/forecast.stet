@@ -22,6 +22,7 @@ pub type Request {
 }
   claim every figure in @history.figures { figure.published <= @origin.at }
   claim @slots.covers(@history.figures)
+  claim @horizons.all_distinct(horizon => horizon)
 
 internal fn Request.new(
   series: Series,
@@ -32,6 +33,7 @@ internal fn Request.new(
 ) -> Request {
   proved require is_known_at(history.figures, series.figures, origin.at)
   proved require slots.covers(history.figures)
+  proved require horizons.all_distinct(horizon => horizon)
 
   Request { series: series.name, origin, horizons, history, slots }
 }
