@@ -124,6 +124,9 @@ pub fn Bench.run<E>(edit self, take name: Text, forecaster: fn(Request) -> List<
     every ask(earlier, _) returned _ { earlier.origin.at <= request.origin.at }
   }
 
+  // Nor does it get a second try.
+  claim if succeeds { ask.calls.size == @plan.origins.size * @series.size }
+
   // It adds one method and its answers, and changes nothing else.
   claim if succeeds {
     identical(self, Bench { ..old self, methods: @methods, targets: @targets })
@@ -201,6 +204,7 @@ fn collect_answers<E>(
 ) -> List<List<Answer>> fails E {
   proved require is_in_order(plan)
 
+  claim if succeeds { ask.calls.size == plan.origins.size * series.size }
   claim if succeeds {
     result.size == series.size and every at, row in result {
       row.size == plan.origins.size * plan.horizons.size and were_answered(row, series[at], plan)
@@ -210,6 +214,7 @@ fn collect_answers<E>(
   var replays = series.map(one => Replay(one, plan.season))
   var answers = List.filled(series.size, List<Answer>())
   for done, origin in plan.origins {
+    invariant ask.calls.size == done * series.size
     invariant every replay in replays {
       every known in replay.history.figures {
         done > 0 and known.published <= plan.origins[done - 1].at
@@ -225,6 +230,7 @@ fn collect_answers<E>(
     }
 
     for at, one in series {
+      invariant ask.calls.size == done * series.size + at
       invariant every i, row in answers {
         row.size == (if i < at { done + 1 } else { done }) * plan.horizons.size
           and were_answered(row, series[i], plan)
