@@ -4,7 +4,7 @@ import ./forecast { Answer, Forecast, Horizon, Origin, Request, answers_for, is_
 import ./plan { Plan, asks_the_same, is_in_order, is_in_time_order }
 import ./report { Report, is_report_on, report_on }
 import ./series { Replay, Series, is_known_at }
-import ./targets { Target, has_right_outcome, is_at, is_fair, targets_of }
+import ./targets { Target, has_right_outcome, is_at, is_fair, is_scaled_when_known, targets_of }
 
 // The methods begin with the baselines: "last value", and "last season" if the plan has seasons.
 // The targets are in order of series, then origin, then horizon.
@@ -287,6 +287,7 @@ spec fn is_settled(target: Target, series: [Series], plan: Plan) -> Bool {
   series.get(target.series) is some(one)
     and is_fair(target, one.figures)
     and has_right_outcome(target, one.figures, plan.truth)
+    and is_scaled_when_known(target, one.figures, plan.season)
 }
 
 spec fn has_one_more_answer(target: Target, before: Target) -> Bool {

@@ -128,6 +128,10 @@ pub spec fn is_among(figure: Figure, figures: [Figure]) -> Bool {
   any other in figures { identical(other, figure) }
 }
 
+internal spec fn has_period(figures: [Figure], period: Int) -> Bool {
+  any figure in figures { figure.period == period }
+}
+
 // Whether `known` has this figure or a later revision of it.
 pub spec fn has_caught_up_with(known: [Figure], figure: Figure) -> Bool {
   any other in known {

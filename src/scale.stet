@@ -2,22 +2,38 @@
 // season apart. It's kept up to date as figures are published.
 import math
 import ./baselines { Season }
-import ./history { Figure }
+import ./history { Figure, has_period }
 import ./measure { Measure, mean }
 
 // The total is exact, so a revision takes back just what its old value added. With rounding, a
 // series that was revised to be flat would get a tiny scale, and not a zero one.
 internal type Scale {
-  season: Season,
-  values: Map<Int, F64> = Map(),
+  internal readonly season: Season,
+  internal readonly values: Map<Int, F64> = Map(),
   total: math.ExactSum = math.ExactSum.new(),
   pairs: Int = 0,
 }
+  claim @pairs >= 0 and (@pairs > 0) == has_pair(@values, @season)
 
 internal fn Scale.new(season: Season) -> Scale { Scale { season } }
 
+// Takes in figures, in the order that they were published.
+internal fn Scale.learn_all(edit self, batch: [Figure]) {
+  claim @season == old @season
+  claim every period: Int {
+    @values.has(period) == ((old @values).has(period) or has_period(batch, period))
+  }
+
+  for figure in batch { @learn(figure) }
+}
+
 // Takes in a figure, in place of any that its period had.
-internal fn Scale.learn(edit self, figure: Figure) {
+fn Scale.learn(edit self, figure: Figure) {
+  claim @season == old @season
+  claim every period: Int {
+    @values.has(period) == (period == figure.period or (old @values).has(period))
+  }
+
   replaced = @values.get(figure.period)
   for period in [figure.period.checked_sub(@season), figure.period.checked_add(@season)] {
     neighbor = @values.get(period else continue) else continue
@@ -36,8 +52,17 @@ internal fn Scale.learn(edit self, figure: Figure) {
 }
 
 internal fn Scale.measure(self) -> Measure {
-  // However small the total is, it isn't taken for zero.
+  // There's no threshold below which a scale is taken for zero.
   claim identical(result, mean(@total.value(), @pairs))
+  claim (result is :undefined) == not has_pair(@values, @season)
 
   mean(@total.value(), @pairs)
+}
+
+// The claims above are written in terms of this definition.
+
+internal spec fn has_pair(values: Map<Int, F64>, season: Int) -> Bool {
+  any later, _ in values {
+    any earlier, _ in values { later - earlier == season }
+  }
 }

@@ -1,6 +1,6 @@
 // A series with all of its revisions, and the replay of it through time.
 import ./baselines { Season }
-import ./history { Figure, History, has_caught_up_with, is_among }
+import ./history { Figure, History, has_caught_up_with, has_learned, is_among }
 import ./slots { Slots }
 
 pub type Series { pub readonly name: Text, pub readonly figures: List<Figure> }
@@ -88,6 +88,7 @@ internal fn Replay.new(series: Series, season: Season = 1) -> Replay {
 // Brings the history up to `moment`, and returns the figures that this took in. It can't go back.
 internal fn Replay.advance(edit self, moment: Moment) -> [Figure] {
   claim identical(@log, old @log)
+  claim has_learned(@history.figures, old @history.figures, result)
   claim if (every known in old @history.figures { known.published <= moment }) {
     is_known_at(@history.figures, @log, moment)
   }

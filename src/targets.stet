@@ -1,10 +1,10 @@
 // The things to be forecast. They're settled before any method runs, so no method can affect them.
 import ./forecast { Answer, Horizon, Origin }
-import ./history { Figure, History, is_among }
+import ./history { Figure, History, has_period, is_among }
 import ./measure { Measure }
 import ./plan { Plan, Truth, is_in_time_order }
-import ./scale { Scale }
-import ./series { Replay, Series }
+import ./scale { Scale, has_pair }
+import ./series { Replay, Series, is_known_at }
 
 // Only a target with a `truth` can be scored. One is `already_known` if its period had any figure
 // at the starting point. Keeping those that were revised later would pick targets by how they
@@ -32,6 +32,7 @@ internal fn targets_of(series: Series, index: Size, plan: Plan) -> List<Target> 
   claim every place, target in result { is_at(target, place, plan) }
   claim every target in result { is_fair(target, series.figures) }
   claim every target in result { has_right_outcome(target, series.figures, plan.truth) }
+  claim every target in result { is_scaled_when_known(target, series.figures, plan.season) }
 
   truths = truths_of(series, plan.truth)
   var replay = Replay(series), scale = Scale(plan.season), targets = List<Target>()
@@ -41,9 +42,14 @@ internal fn targets_of(series: Series, index: Size, plan: Plan) -> List<Target> 
     }
 
     invariant targets.size == done * plan.horizons.size
+    invariant scale.season == plan.season
+    invariant every period: Int {
+      scale.values.has(period) == has_period(replay.history.figures, period)
+    }
 
-    for figure in replay.advance(origin.at) { scale.learn(figure) }
+    scale.learn_all(replay.advance(origin.at))
     measure = scale.measure()
+    proof same_pairs(scale.values, replay.history.figures, series.figures, origin.at, plan.season)
     for nth, horizon in plan.horizons {
       prove targets.size / plan.horizons.size == done and targets.size % plan.horizons.size == nth
       outcome = outcome_of(origin.period + horizon, replay.history, truths)
@@ -116,6 +122,21 @@ internal spec fn has_right_outcome(target: Target, log: [Figure], truth: Truth) 
   }
 }
 
+// A target has a scale exactly when two periods a season apart had been published by its origin.
+internal spec fn is_scaled_when_known(target: Target, log: [Figure], season: Int) -> Bool {
+  (target.scale is not :undefined) == had_pair(log, target.origin.at, season)
+}
+
+spec fn had_pair(log: [Figure], moment: Moment, season: Int) -> Bool {
+  opaque
+
+  any later in log {
+    later.published <= moment and any earlier in log {
+      earlier.published <= moment and later.period - earlier.period == season
+    }
+  }
+}
+
 spec fn is_eligible(figure: Figure, truth: Truth) -> Bool {
   if truth is :as_of(moment) { figure.published <= moment } else { true }
 }
@@ -138,5 +159,26 @@ spec fn are_truths(truths: [Figure], log: [Figure], truth: Truth) -> Bool {
     if is_eligible(figure, truth) {
       any one in truths { one.period == figure.period }
     }
+  }
+}
+
+proof fn same_pairs(
+  values: Map<Int, F64>,
+  known: [Figure],
+  log: [Figure],
+  at: Moment,
+  season: Int,
+) {
+  require is_known_at(known, log, at)
+  require every period: Int { values.has(period) == has_period(known, period) }
+
+  claim has_pair(values, season) == had_pair(log, at, season)
+
+  prove every figure in log {
+    if figure.published <= at { values.has(figure.period) }
+  }
+
+  prove every period, _ in values {
+    any figure in log { figure.period == period and figure.published <= at }
   }
 }
