@@ -5,12 +5,14 @@ SPEC.md leaves these open. Each line gives the answer that the package takes for
 
 - **Which revision is the truth?** The caller chooses: the latest (the default), the first release, or the latest as of some time.
 - **Is a period that already had a figure at the starting point a fair target?** No, even if that figure was revised later. It's counted, and scored for nobody. So running totals of an unfinished period don't belong in a series.
-- **What scales the scaled error?** The mean absolute change from one season earlier, in the history known at the starting point (MASE). If that is zero or unknown for even one compared target, the mean is undefined, and those targets are counted.
+- **What scales the scaled error?** The mean absolute change from one season earlier, in the history known at the starting point (MASE). If that is zero or unknown for even one compared target, the mean is undefined, and those targets are counted. So one origin with a single known figure, or one flat series, leaves it undefined for the whole report. The alternative is to take it over the targets that have a scale.
+- **Should skipping a target cost a method anything?** No, it's only counted. So a method that skips the targets where it does badly, or gives an invalid forecast there, can go from losing to a baseline to beating it, and withholding risky ranges raises its coverage. The alternative is to score a baseline's forecast in place of a missing one, and a missing range as a miss.
+- **How exact must the numbers be?** Errors are added up in plain F64, so errors of 1e17, 3 and -1e17 have a bias of 0, and a bias that should be 0 may show as about 1e-17. The table rounds to the nearest, so 4,999 of 5,000 shows as 100.0%, and a ratio of 0.996 as 1.00. The alternatives are exact sums, and more places near those values.
 
 ## Rules that must always hold
 1. My forecaster never receives a value or revision published after its starting point.
 2. It receives everything that was known by then: each period once, in its latest revision.
-3. Methods are compared on exactly the same targets, so none looks better by skipping the hard ones.
+3. Methods are compared on exactly the same targets: one that any method skips is dropped for all.
 4. Missing forecasts are counted openly, and every target is accounted for.
 5. An error measure with a zero denominator is reported as undefined, and never as a number.
 6. Nobody is scored on a figure that was already published when the forecast was made.

@@ -66,7 +66,7 @@ demo/main.stet is a longer example, with seasons and several horizons.
 The bench controls what it passes to your function. It can't stop a closure from reading the full data by some other route, or from using settings that were tuned on it.
 
 ## Reading a report
-Every method is scored on the targets that have a truth and a usable forecast from all the methods, baselines included. The heading counts the rest. So one method's gaps shrink the trial for all, and a method that gives nothing leaves nothing to compare.
+Every method is scored on the targets that have a truth and a usable forecast from all the methods, baselines included. The heading counts the rest. So one method's gaps shrink the trial for all, and a method that gives nothing leaves nothing to compare. A method that skips the targets where it would do badly looks better than it is, so read its scores together with `missing`, `invalid` and `no range`.
 
 | Column | Field of `Score` | Meaning |
 |-|-|-|

@@ -227,7 +227,7 @@ fn scaled_error(cases: [Case], method: Size) -> Measure {
 }
 
 // Ranges are optional, so a method that gives none doesn't hold the others back. Those that give
-// any are scored where all of them gave one, so that none can gain by withholding its risky ranges.
+// any are scored where all of them gave one, so that their coverage is of the same targets.
 fn ranged_cases(cases: [Case], method_count: Size) -> List<Case> {
   require every case in cases { case.forecasts.size == method_count }
 

@@ -31,7 +31,7 @@ test "errors of opposite signs cancel in the bias, and nowhere else" {
   expect score.scaled_error == :value(1.75)
 }
 
-test "skipping a hard target gains nothing, and is counted" {
+test "a target that one method skips is dropped for all, and is counted" {
   comparison = comparison_of([
     target(10.0, [point(11.0), point(11.0)]),
     target(99.0, [point(11.0), :missing]),
@@ -101,7 +101,7 @@ test "coverage is the share of ranges that held the truth" {
   expect comparison.scores.map(score => score.without_range) == [4, 0]
 }
 
-test "withholding a risky range gains nothing, and is counted" {
+test "a range that one method withholds is dropped for all, and is counted" {
   comparison = comparison_of([
     target(2.0, [between(1.0, 3.0), between(1.0, 3.0)]),
     target(9.0, [between(1.0, 3.0), point(1.0)]),
@@ -110,4 +110,15 @@ test "withholding a risky range gains nothing, and is counted" {
   expect comparison.compared == 2 and comparison.ranged == 1
   expect comparison.scores.map(score => score.coverage) == [:value(1.0), :value(1.0)]
   expect comparison.scores.map(score => score.without_range) == [0, 1]
+}
+
+// NOTES.md asks the owner whether this should stay so.
+test "a method can improve its own scores by skipping, and only the counts show it" {
+  easy = target(10.0, [point(12.0), between(9.0, 11.0)])
+  honest = comparison_of([easy, target(20.0, [point(18.0), between(9.0, 11.0)])]).scores[1]
+  choosy = comparison_of([easy, target(20.0, [point(18.0), :missing])]).scores[1]
+
+  expect honest.against_baselines == [:value(3.0)] and honest.coverage == :value(0.5)
+  expect choosy.against_baselines == [:value(0.5)] and choosy.coverage == :value(1.0)
+  expect honest.missing == 0 and choosy.missing == 1
 }
