@@ -86,3 +86,17 @@ test "a trial with no horizons or no series is empty" {
   no_series = Bench([], Plan { origins: [morning(2)], horizons: [1] })
   expect no_series.report().comparisons[0].targets == 0
 }
+
+type RealSeason = Int where 2 <= it <= 8760
+
+// The model's seasons are short. Here each value is its period's number, so that a forecast shows
+// which period it repeats, and the change over a season is that season's length.
+test "the baselines and the scale use the plan's season, however long" (season: RealSeason) {
+  today = 2 * season
+  figures = List.filled_by(today + 1, period => figure(period, period + 1, F64(period)))
+  bench =
+    Bench([Series("sales", figures)], Plan { origins: [morning(today)], horizons: [1], season })
+
+  expect bench.targets[0].answers == [given(1, F64(today - 1)), given(1, F64(today - season))]
+  expect bench.targets[0].scale == :value(F64(season))
+}

@@ -45,3 +45,15 @@ test "a starting point's period has just ended, and the next one follows it" {
     expect origin.period == origins[0].period + at
   }
 }
+
+test "on any date, the period moves on just where there's a starting point" (today: time.Date) {
+  calendar = each(Calendar.all)
+  yesterday = today.plus_days(-1) else return
+  ended = calendar.period(yesterday, 23)
+  origins = calendar.origins(today, today)
+
+  expect calendar.period(today, 23) == ended + origins.size
+  for nth, origin in origins {
+    expect origin == Origin { at: today.start_of_day() + 1h * nth, period: ended + nth }
+  }
+}
