@@ -328,6 +328,7 @@ proof fn chunk_is_series(targets: [Target], series_count: Int, plan: Plan, index
   claim 0 <= start <= end <= targets.size
   claim identical(targets[start..end], targets.filter(target => target.series == index))
 
+  // The filter keeps all of this chunk, and nothing on either side of it.
   prove every at, target in targets { (target.series == index) == (start <= at < end) }
   filter_none(targets[..start], target => target.series == index)
   filter_all(targets[start..end], target => target.series == index)

@@ -39,6 +39,8 @@ fn History.add_periods(edit self, fresh: [Figure]) {
   var restored = 0
   for done, figure in pending {
     invariant 0 <= restored <= later.size and are_before(@figures, later[restored..])
+
+    // Nothing is made up, and every figure is either in place or still to be put back.
     invariant every known in @figures { is_among(known, old @figures) or is_among(known, fresh) }
     invariant every before in old @figures {
       has_caught_up_with(@figures, before) or is_among(before, later[restored..])

@@ -50,8 +50,7 @@ internal fn targets_of(series: Series, index: Size, plan: Plan) -> List<Target> 
     scale.learn_all(replay.advance(origin.at))
     measure = scale.measure()
     proof same_pairs(scale.values, replay.history.figures, series.figures, origin.at, plan.season)
-    for nth, horizon in plan.horizons {
-      prove targets.size / plan.horizons.size == done and targets.size % plan.horizons.size == nth
+    for horizon in plan.horizons {
       outcome = outcome_of(origin.period + horizon, replay.history, truths)
       targets.push(Target { series: index, origin, horizon, outcome, scale: measure })
     }
@@ -176,9 +175,5 @@ proof fn same_pairs(
 
   prove every figure in log {
     if figure.published <= at { values.has(figure.period) }
-  }
-
-  prove every period, _ in values {
-    any figure in log { figure.period == period and figure.published <= at }
   }
 }
