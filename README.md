@@ -63,7 +63,7 @@ demo/main.stet is a longer example, with seasons and several horizons.
 | `bench.targets` | Every target, with its truth and each method's answer. |
 | `last_value`, `last_season` | The baselines, as forecasters that yours can build on. |
 
-The bench controls what it passes to your function. It can't stop a closure from reading the full data by some other route, or from using settings that were tuned on it.
+The bench controls what it passes to your function. It can't stop a closure from reading the full data by some other route, from remembering an earlier run, or from using settings that were tuned on it.
 
 ## Reading a report
 Every method is scored on the targets that have a truth and a usable forecast from all the methods, baselines included. The heading counts the rest. So one method's gaps shrink the trial for all, and a method that gives nothing leaves nothing to compare. A method that skips the targets where it would do badly looks better than it is, so read its scores together with `missing`, `invalid` and `no range`.
@@ -84,22 +84,27 @@ A `Measure` is `:value(number)`, `:undefined` if a denominator is zero, or `:ove
 
 ## What's proved, and what's tested
 Proved:
-- **What a forecaster knows.** The history in a request holds no value or revision published after the request's starting point. It holds every period that had been published by then, once, in order, and in its latest revision. Requests come in order of time, and each asks for every horizon.
-- **The targets.** A bench has exactly one for each series, origin and horizon that you gave. One is already known exactly when its period had a figure by its starting point. Any other gets the revision that the plan asks for as its truth, unless the series has none.
+- **What a forecaster knows.** The history in a request holds no value or revision published after the request's starting point. It holds every period that had been published by then, once, in order, and in its latest revision. A run's requests come in order of time, one for each series and origin, and each asks for every horizon.
+- **The targets.** A bench has exactly one for each series, origin and horizon that you gave. One is already known exactly when its period had a figure by its starting point. Any other gets the revision that the plan asks for as its truth, unless the series has none. Its scale is unknown exactly when no two periods a season apart had been published by its starting point.
 - **The answers.** A run adds one answer to every target, which comes from the request for that series and origin, and it changes nothing else. A method's only forecast for a horizon is taken unchanged, if its numbers are finite and its range isn't backward. With no forecast the answer is missing, and otherwise it's invalid. A run that fails changes nothing.
 - **The report.** `report()` covers every target, and `report_for` just those of the series that you name. At each horizon, the compared targets are exactly those with a truth and a forecast from every method. Every count is exact, and the heading's add up. Each method's bias, absolute error, scaled error and error against each baseline is taken over all the compared targets and no others. Coverage and width are taken over those of them where every method that gives ranges gave one.
 - **Undefined measures.** Bias and absolute error are undefined exactly when nothing was compared, and scaled error when that's so or a compared target's scale is zero or unknown. The division behind every measure gives undefined exactly when its denominator is zero, and never gives NaN or infinity.
-- **The baselines.** Each repeats the latest known figure that's a whole number of seasons before the target, with a season of 1 for the last value. It only gives no forecast if there's no such figure.
+- **The baselines.** `last_value` and `last_season` give one forecast for each horizon. It repeats the latest known figure that's a whole number of seasons before the target, with a season of 1 for the last value. A horizon only goes without if there's no such figure.
 - **Refusals.** A series, a bench or a run is refused for just the reasons in NOTES.md, or because the forecaster failed.
 
 Where the proofs stop:
-- The scaled error is proved to use each target's `scale`. That the scale is the mean change over a season, as known at the origin, is only tested.
-- That a bench runs the right baseline under each name, with the plan's season, is only tested. So are the one-line functions that call your forecaster and that export the baselines.
-- The proofs about `run` are checked with the forecasters in this project: the baselines, the demo's and the large trials'.
+- The scaled error is proved to use each target's `scale`. That a known scale is the mean change over a season, in the revisions known at the origin, is only tested.
+- That a bench runs the right baseline under each name, with the plan's season, is only tested. So is the one-line function that calls your forecaster, and which error a refusal gives.
+- The proofs about `run` are checked with the forecasters in this project: the baselines, the demo's and those in test/.
 - The measures are proved to be their formulas in F64 arithmetic, added up in the targets' order. Nothing bounds the rounding error.
 - The proofs end at a `Report`'s fields. The printed table is tested by examples, and so is the calendar.
 - The claims are about calls that return. Indexes and integer overflow are checked at run time.
 
 Whole trials are also tested against a plain model. The random series have gaps, late figures and revisions, and values that are negative, tiny or huge, and the methods give every kind of unusable answer.
 
-test/large.stet runs ten years of hourly figures from every hour, and 1,000 series at once. Each has over half a million targets, and takes under two seconds and about 250 MB.
+## Speed
+A trial of half a million targets takes about a second and 250 MB. test/large.stet times ones such as ten years of hourly figures from every hour, and test/shapes.stet checks that no mix of gaps, publication times and horizons takes far longer than a plain trial. Nothing about speed is proved.
+
+Two things still cost more as a history grows:
+- An origin at which old periods have turned up copies all the later ones. Ten years of hours that are backfilled a day at a time take about two seconds, and an hour at a time would take far longer.
+- If your forecaster calls `last_season` with a season other than the plan's, it goes back one season at a time until it finds a figure.
