@@ -25,12 +25,13 @@ pub fn last_season(request: Request, season: Season) -> List<Forecast> {
   })
 }
 
-// Jumps over gaps, so that a long one costs no more than a short one. If only the target's slot
-// lacks figures, that takes the index, and a season other than the plan's goes back one at a time.
-// A subtraction only overflows where there are no earlier periods to look at.
+// Jumps over gaps, so that a long one costs no more than a short one. To jump a gap in just the
+// target's slot it needs the index, which only covers the plan's season. A subtraction only
+// overflows where there are no earlier periods to look at.
 fn value_seasons_before(history: History, slots: Slots, target: Int, season: Season) -> F64? {
   proved require slots.covers(history.figures)
 
+  claim terminates
   claim if result is some(value) {
     is_repeat(value, history.figures, target, season)
   } else {
