@@ -9,6 +9,14 @@ fn daily(name: Str, values: [F64]) -> Series {
   Series(name, List.filled_by(values.size, period => figure(period, period + 1, values[period])))
 }
 
+// Forecasts one day ahead, from just after the figure of each period from `first` to `last`.
+fn day_ahead(take series: List<Series>, first: Int, last: Int) -> Bench {
+  origins = List.filled_by(last - first + 1, n => morning(first + n + 1))
+  Bench(series, Plan { origins, horizons: [1] })
+}
+
+fn first_line(report: Report) -> Text { "{report}".lines()[0] }
+
 // "guess" says 15, give or take 2, but has nothing to say on day 3 about the day after.
 fn trial() -> Bench {
   plan = Plan { origins: [morning(3), morning(4)], horizons: [1, 2], season: 2 }
@@ -42,7 +50,7 @@ test "a report on one series" {
     """
 }
 
-test "a flat series has no scaled error, and leaves the pooled one undefined too" {
+test "a flat series has no scaled error, and doesn't take away the pooled one" {
   bench = trial()
   flat = try bench.report_for("flat")
   expect flat.score("guess", 1)?.scaled_error == :undefined
@@ -51,8 +59,34 @@ test "a flat series has no scaled error, and leaves the pooled one undefined too
   pooled = bench.report()
   expect "{pooled}".starts_with("Horizon 1: compared on 4 of 4 targets, 2 without a scale")
   expect pooled.comparisons[0] is Comparison { compared: 4, unscaled: 2, .. }
-  expect pooled.score("guess", 1)?.scaled_error == :undefined
+  expect pooled.score("guess", 1)?.scaled_error == :value(0.5)
   expect pooled.score("guess", 1)?.bias == :value(4.0)
+}
+
+test "targets with a zero scale count in every measure but the scaled error" {
+  var bench =
+    day_ahead([daily("rising", [10.0, 12.0, 14.0, 16.0, 18.0]), daily("flat", [5.0; 5])], 2, 3)
+  bench.run("guess", _ => [Forecast { horizon: 1, value: 13.0 }])
+
+  report = bench.report()
+  expect first_line(report) == "Horizon 1: compared on 4 of 4 targets, 2 without a scale"
+  expect report.score("guess", 1)?.bias == :value(2.0)
+  expect report.score("guess", 1)?.absolute_error == :value(6.0)
+  expect report.score("guess", 1)?.scaled_error == :value(2.0)
+  expect report.score("last value", 1)?.absolute_error == :value(1.0)
+  expect report.score("last value", 1)?.scaled_error == :value(1.0)
+  expect (try bench.report_for("flat")).comparisons[0].scores.map(score => score.scaled_error)
+    == [:undefined, :undefined]
+}
+
+test "a new series has a scaled error, though its first target has no scale" {
+  bench = day_ahead([daily("new", [10.0, 14.0, 12.0, 18.0])], 0, 2)
+  expect bench.targets.map(target => target.scale) == [:undefined, :value(4.0), :value(3.0)]
+
+  report = bench.report()
+  expect first_line(report) == "Horizon 1: compared on 3 of 3 targets, 1 without a scale"
+  expect report.score("last value", 1)?.absolute_error == :value(4.0)
+  expect report.score("last value", 1)?.scaled_error == :value(1.25)
 }
 
 test "an unknown series, method or horizon finds nothing" {

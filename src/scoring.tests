@@ -62,14 +62,25 @@ test "a target that can't be scored is counted, and held against nobody" {
   }
 }
 
-test "one target without a scale makes the scaled error undefined" {
+test "with no target that has a scale, the scaled error is undefined" {
+  comparison = comparison_of([
+    target(10.0, [point(10.0), point(11.0)], scale: each(Measure.value(0.0), :undefined)),
+    target(10.0, [point(10.0), point(11.0)], scale: each(Measure.value(0.0), :undefined)),
+    target(10.0, [point(10.0), :missing]),
+  ])
+
+  expect comparison.compared == 2 and comparison.unscaled == 2
+  expect comparison.scores.all(score => score.scaled_error == :undefined)
+}
+
+test "an overflowed scale isn't left out, even beside a target without a scale" {
   comparison = comparison_of([
     target(10.0, [point(10.0), point(11.0)], scale: :overflowed),
     target(10.0, [point(10.0), point(11.0)], scale: each(Measure.value(0.0), :undefined)),
   ])
 
   expect comparison.unscaled == 1
-  expect comparison.scores.all(score => score.scaled_error == :undefined)
+  expect comparison.scores.all(score => score.scaled_error == :overflowed)
   expect comparison.scores[1].absolute_error == :value(1.0)
 }
 
