@@ -4,7 +4,8 @@ import ./measure { Measure, mean, ratio }
 import ./scoring_spec {
   bias_over, compared_among, coverage_over, error_on, error_over, forecast_on, gives_ranges,
   held_on, invalid_among, is_comparable, is_comparison_of, is_ranged, missing_among, range_on,
-  ranged_among, scaled_error_on, scaled_error_over, truth_of, unranged_among, width_on, width_over,
+  ranged_among, scaled_among, scaled_error_on, scaled_error_over, truth_of, unranged_among,
+  width_on, width_over,
 }
 import ./targets { Target }
 
@@ -120,10 +121,13 @@ internal fn compare(
   // Every target is accounted for.
   claim targets.size == result.already_known + result.no_truth + result.incomplete + result.compared
 
+  // So is every compared one that the scaled error leaves out.
+  claim result.compared == scaled_among(compared_among(targets)).size + result.unscaled
+
   claim every score in result.scores {
     (score.bias is :undefined) == (result.compared == 0)
       and (score.absolute_error is :undefined) == (result.compared == 0)
-      and (score.scaled_error is :undefined) == (result.compared == 0 or result.unscaled > 0)
+      and (score.scaled_error is :undefined) == (result.unscaled == result.compared)
   }
 
   cases = cases_of(targets, methods.size)
@@ -203,8 +207,7 @@ fn scaled_error(cases: [Case], method: Size) -> Measure {
   require every case in cases { method < case.forecasts.size }
 
   claim identical(result, scaled_error_over(targets_in(cases), method))
-  claim (result is :undefined)
-    == (cases.is_empty() or cases.any(case => case.scale.is_zero_or_undefined()))
+  claim (result is :undefined) == cases.all(case => case.scale.is_zero_or_undefined())
 
   if cases.any(case => case.scale.is_zero_or_undefined()) { return :undefined }
   var total = 0.0

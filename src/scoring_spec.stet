@@ -82,9 +82,14 @@ internal spec fn error_over(compared: [Target], method: Int) -> Measure {
 }
 
 internal spec fn scaled_error_over(compared: [Target], method: Int) -> Measure {
-  if any target in compared { lacks_scale(target) } { return :undefined }
-  if any target in compared { scaled_error_on(target, method) is none } { return :overflowed }
-  average(compared.sum(target => scaled_error_on(target, method) else 0.0), compared.size)
+  scaled = scaled_among(compared)
+  if any target in scaled { scaled_error_on(target, method) is none } { return :overflowed }
+  average(scaled.sum(target => scaled_error_on(target, method) else 0.0), scaled.size)
+}
+
+// Every method's scaled error is taken over these, which don't depend on the method.
+internal spec fn scaled_among(compared: [Target]) -> [Target] {
+  compared.filter(target => not lacks_scale(target))
 }
 
 // Every method that gives ranges has them scored on the same targets.

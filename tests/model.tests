@@ -167,6 +167,7 @@ fn model(logs: [List<Figure>], plan: Plan, horizon: Int) -> Comparison {
   names = ["last value", "last season"][..seasons.size].list() + ["erratic 0", "erratic 1"]
   methods = List.filled_by(names.size, method => method)
   compared = rows.filter(row => row.answers.all(answer => answer is :given(_)))
+  scaled = compared.filter(row => row.scale != 0.0)
   with_ranges =
     methods.filter(method => compared.any(row => row.forecast(method).range is not none))
   ranged = compared.filter(row => {
@@ -189,11 +190,7 @@ fn model(logs: [List<Figure>], plan: Plan, horizon: Int) -> Comparison {
       without_range: compared.count(row => row.forecast(method).range is none),
       bias: average(compared.map(row => row.error(method))),
       absolute_error: average(compared.map(row => row.error(method).abs())),
-      scaled_error: if compared.any(row => row.scale == 0.0) {
-        :undefined
-      } else {
-        average(compared.map(row => row.error(method).abs() / row.scale))
-      },
+      scaled_error: average(scaled.map(row => row.error(method).abs() / row.scale)),
       against_baselines: methods[..seasons.size].map(
         baseline => relative(compared, method, baseline)
       ),
@@ -255,4 +252,11 @@ test "the random trials often have numbers to agree on" {
   expect scores.count(score => score.coverage is :value(_)) >= 25
   expect scores.count(score => score.missing > 0) >= 10
   expect scores.count(score => score.invalid > 0) >= 10
+}
+
+test "the random trials often have targets with a scale beside ones without" {
+  comparisons = List
+    .filled_by(100, seed => run_package(random_world(u32(seed))).report())
+    .flat_map(report => report.comparisons)
+  expect comparisons.count(comparison => 0 < comparison.unscaled < comparison.compared) >= 10
 }
