@@ -5,7 +5,6 @@ SPEC.md leaves these open. Each line gives the answer that the package takes for
 
 - **Which revision is the truth?** The caller chooses: the latest (the default), the first release, or the latest as of some time.
 - **Is a period that already had a figure at the starting point a fair target?** No, even if that figure was revised later. It's counted, and scored for nobody. So running totals of an unfinished period don't belong in a series.
-- **What scales the scaled error?** The mean absolute change from one season earlier, in the history known at the starting point (MASE). If that is zero or unknown for even one compared target, the mean is undefined, and those targets are counted. So one origin with a single known figure, or one flat series, leaves it undefined for the whole report. The alternative is to take it over the targets that have a scale.
 - **Should skipping a target cost a method anything?** No, it's only counted. So a method that skips the targets where it does badly, or gives an invalid forecast there, can go from losing to a baseline to beating it, and withholding risky ranges raises its coverage. The alternative is to score a baseline's forecast in place of a missing one, and a missing range as a miss.
 - **How exact must the numbers be?** Errors are added up in plain F64, so errors of 1e17, 3 and -1e17 have a bias of 0, and a bias that should be 0 may show as about 1e-17. The table rounds to the nearest, so 4,999 of 5,000 shows as 100.0%, and a ratio of 0.996 as 1.00. The alternatives are exact sums, and more places near those values.
 
@@ -16,6 +15,8 @@ SPEC.md leaves these open. Each line gives the answer that the package takes for
 4. Missing forecasts are counted openly, and every target is accounted for.
 5. An error measure with a zero denominator is reported as undefined, and never as a number.
 6. Nobody is scored on a figure that was already published when the forecast was made.
+7. Every method's scaled error is taken over exactly the same targets, and each compared target that's left out of it is counted.
+8. Nothing stands in for a zero or unknown scale. With no target that has a scale, the scaled error is undefined, and never a number.
 
 ## Other rules
 - A figure published at the very moment of a starting point is known at it.
@@ -27,5 +28,5 @@ SPEC.md leaves these open. Each line gives the answer that the package takes for
 - A forecast for a horizon that wasn't asked for is ignored.
 - A range includes both of its ends. One with an infinite end makes the whole forecast invalid.
 - "last value" repeats the latest known period before the target. "last season" repeats the latest known one that's a whole number of seasons before it, and is missing if there's none. It only runs if the season is longer than 1.
-- The scale only uses pairs of known periods that are exactly one season apart. A small scale is still a scale: only one that comes to exactly zero leaves the scaled error undefined.
+- The scale only uses pairs of known periods that are exactly one season apart. A small scale is still a scale: only one that comes to exactly zero leaves its target out of the scaled error.
 - A calendar's weeks begin on Monday.

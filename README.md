@@ -74,11 +74,13 @@ Every method is scored on the targets that have a truth and a usable forecast fr
 | invalid | `invalid` | Those where it gave a number that isn't finite, a backward range, or two forecasts. |
 | bias | `bias` | The mean of forecast minus truth. |
 | error | `absolute_error` | The mean absolute error. |
-| scaled | `scaled_error` | The mean of each absolute error divided by the series' mean change over one season, as known at its origin (MASE). |
+| scaled | `scaled_error` | The mean of each absolute error divided by the series' mean change over one season, as known at its origin (MASE). It only covers the compared targets that have such a scale. |
 | vs … | `against_baselines` | The error divided by a baseline's. Below 1 beats it. |
 | no range | `without_range` | Compared targets that the method gave no range for. |
 | coverage | `coverage` | How often its ranges held the truth. Methods that give ranges are scored where all of them gave one. |
 | width | `range_width` | The mean width of those ranges. |
+
+A target is "without a scale" if its series had shown no change over a season by its origin, or had no two figures a season apart, as for a product that's new or hasn't sold yet. The heading counts those targets. They're left out of every method's scaled error, and still count in every other measure. If no compared target has a scale, the scaled error is undefined, and if any scale overflowed, it's overflowed.
 
 A `Measure` is `:value(number)`, `:undefined` if a denominator is zero, or `:overflowed` if the arithmetic outgrew an F64. Over series in different units, only the scaled error and the coverage weigh them fairly.
 
@@ -87,8 +89,8 @@ Proved:
 - **What a forecaster knows.** The history in a request holds no value or revision published after the request's starting point. It holds every period that had been published by then, once, in order, and in its latest revision. A run's requests come in order of time, one for each series and origin, and each asks for every horizon.
 - **The targets.** A bench has exactly one for each series, origin and horizon that you gave. One is already known exactly when its period had a figure by its starting point. Any other gets the revision that the plan asks for as its truth, unless the series has none. Its scale is unknown exactly when no two periods a season apart had been published by its starting point.
 - **The answers.** A run adds one answer to every target, which comes from the request for that series and origin, and it changes nothing else. A method's only forecast for a horizon is taken unchanged, if its numbers are finite and its range isn't backward. With no forecast the answer is missing, and otherwise it's invalid. A run that fails changes nothing.
-- **The report.** `report()` covers every target, and `report_for` just those of the series that you name. At each horizon, the compared targets are exactly those with a truth and a forecast from every method. Every count is exact, and the heading's add up. Each method's bias, absolute error, scaled error and error against each baseline is taken over all the compared targets and no others. Coverage and width are taken over those of them where every method that gives ranges gave one.
-- **Undefined measures.** Bias and absolute error are undefined exactly when nothing was compared, and scaled error when that's so or a compared target's scale is zero or unknown. The division behind every measure gives undefined exactly when its denominator is zero, and never gives NaN or infinity.
+- **The report.** `report()` covers every target, and `report_for` just those of the series that you name. At each horizon, the compared targets are exactly those with a truth and a forecast from every method. Every count is exact, and the heading's add up. Each method's bias, absolute error and error against each baseline is taken over all the compared targets and no others. Its scaled error is taken over just those of them whose scale is neither zero nor unknown, and the rest are counted. Coverage and width are taken over those of them where every method that gives ranges gave one.
+- **Undefined measures.** Bias and absolute error are undefined exactly when nothing was compared, and scaled error exactly when no compared target has a scale. The division behind every measure gives undefined exactly when its denominator is zero, and never gives NaN or infinity.
 - **The baselines.** `last_value` and `last_season` give one forecast for each horizon. It repeats the latest known figure that's a whole number of seasons before the target, with a season of 1 for the last value. A horizon only goes without if there's no such figure.
 - **Refusals.** A series, a bench or a run is refused for just the reasons in NOTES.md, or because the forecaster failed.
 

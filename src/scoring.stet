@@ -31,7 +31,7 @@ pub data Score {
   without_range: Int,  // Compared targets for which it gave no range.
   bias: Measure,
   absolute_error: Measure,
-  scaled_error: Measure,
+  scaled_error: Measure,  // Over the compared targets that aren't `unscaled`.
   // Its absolute error divided by each baseline's, in the methods' order. Below 1 beats the
   // baseline.
   against_baselines: List<Measure>,
@@ -202,31 +202,35 @@ fn absolute_error(cases: [Case], method: Size) -> Measure {
   mean(errors.sum(), errors.size)
 }
 
-// Leaving out a case that has no scale would put this measure on other targets than the rest.
+// A case whose scale is zero or unknown is left out. That's the same for every method, since a
+// scale only depends on the history.
 fn scaled_error(cases: [Case], method: Size) -> Measure {
   require every case in cases { method < case.forecasts.size }
 
   claim identical(result, scaled_error_over(targets_in(cases), method))
   claim (result is :undefined) == cases.all(case => case.scale.is_zero_or_undefined())
 
-  if cases.any(case => case.scale.is_zero_or_undefined()) { return :undefined }
-  var total = 0.0
+  var total = 0.0, count = 0
   for done, case in cases {
-    invariant every target in targets_in(cases)[..done] {
+    invariant count == scaled_among(targets_in(cases)[..done]).size
+    invariant every target in scaled_among(targets_in(cases)[..done]) {
       scaled_error_on(target, method) is not none
     }
 
     invariant identical(
       total,
-      targets_in(cases)[..done].sum(target => scaled_error_on(target, method) else 0.0),
+      scaled_among(targets_in(cases)[..done])
+        .sum(target => scaled_error_on(target, method) else 0.0),
     )
 
     prove identical(targets_in(cases)[done], case.target)
+    if case.scale.is_zero_or_undefined() { continue }
     :value(scaled) = ratio(:value(case.error(method).abs()), case.scale) else return :overflowed
     total += scaled
+    count += 1
   }
 
-  mean(total, cases.size)
+  mean(total, count)
 }
 
 // Ranges are optional, so a method that gives none doesn't hold the others back. Those that give
