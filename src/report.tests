@@ -106,6 +106,37 @@ test "a small error isn't shown as zero" {
     == ["0.00", "1.00", "-0.0123", "2e-9", "1e+300"]
 }
 
+// Of 5,000 ranges, "close" misses only with its last, and "stuck" holds only with its last.
+fn long_trial() -> Report {
+  var bench = day_ahead([daily("counting", List.filled_by(5002, period => F64(period)))], 1, 5000)
+  bench.run("close", request => {
+    value = if request.origin.period == 5000 { 0.0 } else { F64(request.period(1)) }
+    [Forecast { horizon: 1, value, range: Range { low: value - 1.0, high: value + 1.0 } }]
+  })
+
+  bench.run("stuck", _ => {
+    [Forecast { horizon: 1, value: 5001.0, range: Range { low: 5001.0, high: 5001.0 } }]
+  })
+
+  bench.report()
+}
+
+// Returns what the first table has under a title, for each method. Two spaces separate columns.
+fn column(report: Report, title: Str) -> List<Text> {
+  rows = "{report}".lines()[1..].map(line => {
+    line.split_text("  ").map(cell => Text(cell.trim())).filter(cell => not cell.is_empty())
+  })
+
+  at = rows[0].find(title) else panic("no column is titled {title}")
+  rows[1..=report.comparisons[0].scores.size].map(row => row[at])
+}
+
+test "one range in 5,000 isn't rounded away" {
+  report = long_trial()
+  expect report.score("close", 1)?.coverage == :value(0.9998)
+  expect column(report, "coverage") == ["undefined", ">99.9%", "<0.1%"]
+}
+
 // The proofs stop at the report's fields, so every number here is different.
 test "each field is printed under its own title" {
   score = Score {
