@@ -1,5 +1,6 @@
 import ./bench { Bench }
 import ./forecast { Forecast, Range }
+import ./measure { mean }
 import ./plan { Plan }
 import ./samples { figure, morning }
 import ./series { Series }
@@ -135,6 +136,29 @@ test "one range in 5,000 isn't rounded away" {
   report = long_trial()
   expect report.score("close", 1)?.coverage == :value(0.9998)
   expect column(report, "coverage") == ["undefined", ">99.9%", "<0.1%"]
+}
+
+type RangeCount = Int where 1 <= it <= 1_000_000_000
+
+// 2,000 ranges are the fewest of which one can be rounded away.
+test "printed coverage never hides a hit or a miss" (drawn: RangeCount, number: Size) {
+  ranges: Int = each(drawn, 1999, 2000, 2001)
+  some_of_them = each(0, 1, ranges / 2000, ranges / 2000 + 1, number % ranges)
+  held = each(some_of_them, ranges - some_of_them)
+  missed = ranges - held
+  text = percent(mean(F64(held), ranges))
+
+  expect (text == "100.0%") == (missed == 0)
+  expect (text == "0.0%") == (held == 0)
+  if 0 < missed * 2000 <= ranges {
+    expect text == ">99.9%"
+  } else if 0 < held * 2000 < ranges {
+    expect text == "<0.1%"
+  } else {
+    // It's the nearest tenth of a percent. Floats may take a tie either way.
+    tenths = try text.trim_suffix("%").replace(".", "").to_int()
+    expect (tenths * ranges - 1000 * held).abs() * 2 <= ranges
+  }
 }
 
 // The proofs stop at the report's fields, so every number here is different.
