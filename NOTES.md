@@ -6,7 +6,7 @@ SPEC.md leaves these open. Each line gives the answer that the package takes for
 - **Which revision is the truth?** The caller chooses: the latest (the default), the first release, or the latest as of some time.
 - **Is a period that already had a figure at the starting point a fair target?** No, even if that figure was revised later. It's counted, and scored for nobody. So running totals of an unfinished period don't belong in a series.
 - **Should skipping a target cost a method anything?** No, it's only counted. So a method that skips the targets where it does badly, or gives an invalid forecast there, can go from losing to a baseline to beating it, and withholding risky ranges raises its coverage. The alternative is to score a baseline's forecast in place of a missing one, and a missing range as a miss.
-- **How exact must the numbers be?** Errors are added up in plain F64, so errors of 1e17, 3 and -1e17 have a bias of 0, and a bias that should be 0 may show as about 1e-17. The table rounds to the nearest, so 4,999 of 5,000 shows as 100.0%, and a ratio of 0.996 as 1.00. The alternatives are exact sums, and more places near those values.
+- **How exact must the numbers be?** Errors are added up in plain F64, so errors of 1e17, 3 and -1e17 have a bias of 0, and a bias that should be 0 may show as about 1e-17. The table rounds to the nearest, so a ratio of 0.996 shows as 1.00. The alternatives are exact sums, and more places near those values.
 
 ## Rules that must always hold
 1. My forecaster never receives a value or revision published after its starting point.
@@ -17,6 +17,7 @@ SPEC.md leaves these open. Each line gives the answer that the package takes for
 6. Nobody is scored on a figure that was already published when the forecast was made.
 7. Every method's scaled error is taken over exactly the same targets, and each compared target that's left out of it is counted.
 8. Nothing stands in for a zero or unknown scale. With no target that has a scale, the scaled error is undefined, and never a number.
+9. Coverage prints as 100.0% only if every scored range held, and as 0.0% only if none did.
 
 ## Other rules
 - A figure published at the very moment of a starting point is known at it.

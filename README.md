@@ -77,7 +77,7 @@ Every method is scored on the targets that have a truth and a usable forecast fr
 | scaled | `scaled_error` | The mean of each absolute error divided by the series' mean change over one season, as known at its origin (MASE). It only covers the compared targets that have such a scale. |
 | vs … | `against_baselines` | The error divided by a baseline's. Below 1 beats it. |
 | no range | `without_range` | Compared targets that the method gave no range for. |
-| coverage | `coverage` | How often its ranges held the truth. Methods that give ranges are scored where all of them gave one. |
+| coverage | `coverage` | How often its ranges held the truth. Methods that give ranges are scored where all of them gave one. It prints as `>99.9%` or `<0.1%` where rounding would hide a miss or a hit. |
 | width | `range_width` | The mean width of those ranges. |
 
 A target is "without a scale" if its series had shown no change over a season by its origin, or had no two figures a season apart, as for a product that's new or hasn't sold yet. The heading counts those targets. They're left out of every method's scaled error, and still count in every other measure. If no compared target has a scale, the scaled error is undefined, and if any scale overflowed, it's overflowed.

@@ -102,8 +102,14 @@ fn rounded(measure: Measure) -> Text {
   if 0.001 <= number.abs() < 0.1 { number.to_fixed(4) } else { "{number}" }
 }
 
+// 100.0% means that every range held, and 0.0% that none did.
 fn percent(measure: Measure) -> Text {
-  if measure is :value(share) { "{(share * 100.0).to_fixed(1)}%" } else { "{measure}" }
+  :value(share) = measure else return "{measure}"
+  match (share * 100.0).to_fixed(1) {
+    "100.0" if share < 1.0 => ">99.9%"
+    "0.0" if share > 0.0 => "<0.1%"
+    digits => "{digits}%"
+  }
 }
 
 // The claims above are written in terms of these definitions.
