@@ -107,6 +107,21 @@ test "a small error isn't shown as zero" {
     == ["0.00", "1.00", "-0.0123", "2e-9", "1e+300"]
 }
 
+test rounded {
+  :value(1.0 / 1400.0)            => "7.14e-4"
+  :value(-4.4408920985006264e-17) => "-4.44e-17"
+  :value(0.0009996)               => "1e-3"
+  :value(0.001)                   => "0.0010"
+  :value(0.00012)                 => "1.2e-4"
+  :value(5e-324)                  => "5e-324"
+  :value(999_999_999_999.0)       => "999999999999.00"
+  :value(1e12)                    => "1e+12"
+  :value(1_234_567_890_123.0)     => "1.23e+12"
+  :value(-1_125_000_000_000.0)    => "-1.13e+12"
+  :value(-9_995_000_000_000.0)    => "-1e+13"
+  :value(F64.max_value())         => "1.8e+308"
+}
+
 // Of 5,000 ranges, "close" misses only with its last, and "stuck" holds only with its last.
 fn long_trial() -> Report {
   var bench = day_ahead([daily("counting", List.filled_by(5002, period => F64(period)))], 1, 5000)
