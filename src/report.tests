@@ -122,6 +122,31 @@ test rounded {
   :value(F64.max_value())         => "1.8e+308"
 }
 
+// A number is drawn as its first three digits, twelve more, and the first one's power of ten. An
+// F64 keeps 15 digits at all of these powers.
+type Leading = Int where 100 <= it <= 999
+type Trailing = Int where 0 <= it < 1_000_000_000_000
+type Power = Int where -307 <= it <= -4 or 12 <= it <= 307
+
+test "any tiny or huge measure prints as its nearest three digits" (
+  leading: Leading,
+  drawn: Trailing,
+  power: Power,
+) {
+  half = 500_000_000_000
+  trailing: Int = each(drawn, 0, half - 1, half)
+  sign = each(1, -1)
+  text = rounded(:value(F64.from_decimal(sign * (leading * 2 * half + trailing), power - 14)))
+
+  nearest = if trailing < half { leading } else { leading + 1 }
+  expect text.to_float() == F64.from_decimal(sign * nearest, power - 2)
+
+  (digits, exponent) = text.trim_prefix("-").cut('e')
+  expect digits.to_float() is some(number) and 1.0 <= number < 10.0
+  expect digits.size <= 4 and not digits.ends_with("0") and not digits.ends_with(".")
+  expect exponent is some(signed) and signed[0] is '+' | '-' and signed[1] != '0'
+}
+
 // Of 5,000 ranges, "close" misses only with its last, and "stuck" holds only with its last.
 fn long_trial() -> Report {
   var bench = day_ahead([daily("counting", List.filled_by(5002, period => F64(period)))], 1, 5000)
