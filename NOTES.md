@@ -31,3 +31,4 @@ SPEC.md leaves these open. Each line gives the answer that the package takes for
 - "last value" repeats the latest known period before the target. "last season" repeats the latest known one that's a whole number of seasons before it, and is missing if there's none. It only runs if the season is longer than 1.
 - The scale only uses pairs of known periods that are exactly one season apart. A small scale is still a scale: only one that comes to exactly zero leaves its target out of the scaled error.
 - A calendar's weeks begin on Monday.
+- A measure that's printed with an exponent is rounded from its shortest decimal form, and a tie goes away from zero, so 1.125e12 prints as 1.13e+12.

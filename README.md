@@ -84,6 +84,8 @@ A target is "without a scale" if its series had shown no change over a season by
 
 A `Measure` is `:value(number)`, `:undefined` if a denominator is zero, or `:overflowed` if the arithmetic outgrew an F64. Over series in different units, only the scaled error and the coverage weigh them fairly.
 
+The table rounds, and a report's fields don't. A measure whose size is under 0.001 but not zero, or is 1e12 or more, prints with three significant digits, as in `7.14e-4` or `1.23e+12`.
+
 ## What's proved, and what's tested
 Proved:
 - **What a forecaster knows.** The history in a request holds no value or revision published after the request's starting point. It holds every period that had been published by then, once, in order, and in its latest revision. A run's requests come in order of time, one for each series and origin, and each asks for every horizon.

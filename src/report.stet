@@ -99,7 +99,22 @@ fn score_row(score: Score) -> List<Text> {
 fn rounded(measure: Measure) -> Text {
   :value(number) = measure else return "{measure}"
   if number == 0.0 or 0.1 <= number.abs() < 1e12 { return number.to_fixed(2) }
-  if 0.001 <= number.abs() < 0.1 { number.to_fixed(4) } else { "{number}" }
+  if 0.001 <= number.abs() < 0.1 { number.to_fixed(4) } else { with_exponent(number) }
+}
+
+// Rounds to three significant digits, as in 7.14e-4 or 1e+12. It works on the decimal digits, since
+// scaling the float would round it twice, or overflow.
+fn with_exponent(number: F64) -> Text {
+  require number != 0.0
+
+  (digits, last_power) = number.decimal_digits() else return "{number}"
+  places = digits.abs().ilog10()
+  hundredths = digits.mul_div(100, 10.pow(places), :half_up) else panic("it's at most 1,000")
+
+  // Rounding may carry, as from 9.996 to 10.
+  carry = if hundredths.abs() == 1000 { 1 } else { 0 }
+  power = last_power + places + carry
+  "{F64.from_decimal(hundredths, -2 - carry)}e{if power > 0 { "+" } else { "" }}{power}"
 }
 
 // 100.0% means that every range held, and 0.0% that none did.
