@@ -178,6 +178,12 @@ test "one range in 5,000 isn't rounded away" {
   expect column(report, "coverage") == ["undefined", ">99.9%", "<0.1%"]
 }
 
+test "a long trial's counts have commas" {
+  report = long_trial()
+  expect first_line(report) == "Horizon 1: compared on 5,000 of 5,000 targets, ranges on 5,000"
+  expect column(report, "no range") == ["5,000", "0", "0"]
+}
+
 type RangeCount = Int where 1 <= it <= 1_000_000_000
 
 // 2,000 ranges are the fewest of which one can be rounded away.
@@ -234,4 +240,27 @@ test "each field is printed under its own title" {
     guess         1        2  -4.00   5.00  overflowed  6.00  undefined         3     87.5%   7.00
 
     """
+}
+
+test "every count has its commas, and the horizon has none" {
+  plain = trial().report().comparisons[0]
+  comparison = Comparison {
+    horizon: 8760,
+    targets: 1_010_000,
+    already_known: 1000,
+    no_truth: 2000,
+    incomplete: 7000,
+    compared: 1_000_000,
+    unscaled: 5000,
+    ranged: 994_000,
+    scores: [Score { ..plain.scores[0], missing: 3000, invalid: 4000, without_range: 6000 }],
+  }
+
+  report = Report { baselines: ["a", "b"], comparisons: [comparison] }
+  expect first_line(report)
+    == "Horizon 8760: compared on 1,000,000 of 1,010,000 targets"
+      + " (7,000 lacking a forecast, 2,000 with no truth, 1,000 already known)"
+      + ", 5,000 without a scale, ranges on 994,000"
+  expect ["missing", "invalid", "no range"].flat_map(title => column(report, title))
+    == ["3,000", "4,000", "6,000"]
 }
