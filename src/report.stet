@@ -67,14 +67,17 @@ fn heading(comparison: Comparison) -> Text {
     (comparison.incomplete, "lacking a forecast"),
     (comparison.no_truth, "with no truth"),
     (comparison.already_known, "already known"),
-  ].filter_map(((count, reason)) => if count > 0 { "{count} {reason}" } else { none })
+  ].filter_map(((count, reason)) => if count > 0 { "{count.with_commas()} {reason}" } else { none })
 
-  var text = "Horizon {comparison.horizon}: compared on {comparison.compared} of "
+  var text = "Horizon {comparison.horizon}: compared on {comparison.compared.with_commas()} of "
   text.add(comparison.targets.with_noun("target", "targets"))
   if not left_out.is_empty() { text.add(" ({left_out.join(", ")})") }
-  if comparison.unscaled > 0 { text.add(", {comparison.unscaled} without a scale") }
+  if comparison.unscaled > 0 {
+    text.add(", {comparison.unscaled.with_commas()} without a scale")
+  }
+
   if comparison.scores.any(score => score.without_range < comparison.compared) {
-    text.add(", ranges on {comparison.ranged}")
+    text.add(", ranges on {comparison.ranged.with_commas()}")
   }
 
   text + "\n"
@@ -89,10 +92,10 @@ fn score_table(comparison: Comparison, baselines: [Text]) -> Text {
 }
 
 fn score_row(score: Score) -> List<Text> {
-  var row: List<Text> = [score.method, "{score.missing}", "{score.invalid}"]
+  var row: List<Text> = [score.method, score.missing.with_commas(), score.invalid.with_commas()]
   row += [score.bias, score.absolute_error, score.scaled_error].map(rounded)
   row += score.against_baselines.map(rounded)
-  row + ["{score.without_range}", percent(score.coverage), rounded(score.range_width)]
+  row + [score.without_range.with_commas(), percent(score.coverage), rounded(score.range_width)]
 }
 
 // Two places would show a tiny number as zero, and a huge one as a wall of digits.
