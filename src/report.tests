@@ -264,3 +264,53 @@ test "every count has its commas, and the horizon has none" {
   expect ["missing", "invalid", "no range"].flat_map(title => column(report, title))
     == ["3,000", "4,000", "6,000"]
 }
+
+test "the heading says so when the methods' ranges share no target" {
+  var bench = day_ahead([daily("sales", [10.0, 14.0, 12.0, 18.0])], 1, 2)
+  for (name, period) in [("a", 1), ("b", 2)] {
+    bench.run(name, request => {
+      range = if request.origin.period == period { Range { low: 10.0, high: 20.0 } } else { none }
+      [Forecast { horizon: 1, value: 15.0, range }]
+    })
+  }
+
+  report = bench.report()
+  expect first_line(report) == "Horizon 1: compared on 2 of 2 targets, ranges on 0"
+  expect report.score("a", 1)?.coverage == :undefined
+  expect report.score("b", 1)?.coverage == :undefined
+}
+
+type Offer = nothing | point | with_range
+
+// One series with one target, and what each of two methods offers for it.
+data Product { is_flat: Bool, offers: [Offer; 2] }
+
+test "the heading counts targets without a scale, and those that ranges were scored on" (
+  products: List<Product>,
+) {
+  series = List.filled_by(products.size, at => {
+    daily("{at}", [if products[at].is_flat { 5.0 } else { 4.0 }, 5.0, 6.0])
+  })
+
+  var bench = day_ahead(series, 1, 1)
+  for method in 0..2 {
+    bench.run("{method}", request => {
+      at = request.series.to_int() else panic("a series is named by its number")
+      match products[at].offers[method] {
+        :nothing => []
+        :point => [Forecast { horizon: 1, value: 5.0 }]
+        :with_range => [Forecast { horizon: 1, value: 5.0, range: Range { low: 4.0, high: 6.0 } }]
+      }
+    })
+  }
+
+  compared = products.filter(product => not product.offers.has(:nothing))
+  flat = compared.count(product => product.is_flat)
+  givers = [0, 1].filter(method => compared.any(product => product.offers[method] is :with_range))
+  ranged = compared.count(product => givers.all(method => product.offers[method] is :with_range))
+
+  var expected = List<Text>()
+  if flat > 0 { expected.push("{flat.with_commas()} without a scale") }
+  if not givers.is_empty() { expected.push("ranges on {ranged.with_commas()}") }
+  expect first_line(bench.report()).split_text(", ").list()[1..].map(part => Text(part)) == expected
+}
