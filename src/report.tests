@@ -90,6 +90,24 @@ test "a new series has a scaled error, though its first target has no scale" {
   expect report.score("last value", 1)?.scaled_error == :value(1.25)
 }
 
+test "the scale covers the whole of a long history" {
+  late_starter = daily("late starter", List.filled_by(2002, period => F64(max(period - 1000, 0))))
+  bench = day_ahead([late_starter], 2000, 2000)
+  expect bench.targets[0].scale == :value(0.5)
+  expect bench.report().score("last value", 1)?.scaled_error == :value(2.0)
+}
+
+test "the scale takes in a revision of an old period" {
+  figures = daily("revised", List.filled(101, 5.0) + [8.0]).figures + [figure(10, 101, 55.0)]
+  bench = day_ahead([Series("revised", figures)], 99, 100)
+  expect bench.targets.map(target => target.scale) == [:value(0.0), :value(1.0)]
+
+  report = bench.report()
+  expect report.comparisons[0].unscaled == 1
+  expect report.score("last value", 1)?.absolute_error == :value(1.5)
+  expect report.score("last value", 1)?.scaled_error == :value(3.0)
+}
+
 test "an unknown series, method or horizon finds nothing" {
   expect trial().report_for("falling") is none
   expect trial().report().score("oracle", 1) is none

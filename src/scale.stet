@@ -34,6 +34,10 @@ fn Scale.learn(edit self, figure: Figure) {
     @values.has(period) == (period == figure.period or (old @values).has(period))
   }
 
+  // No revision is too old to be taken in, and no history is too long for a new pair to count.
+  claim identical(@values.get(figure.period), some(figure.value))
+  claim @pairs == old @pairs + pairs_made_by(figure.period, old @values, @season)
+
   replaced = @values.get(figure.period)
   for period in [figure.period.checked_sub(@season), figure.period.checked_add(@season)] {
     neighbor = @values.get(period else continue) else continue
@@ -59,10 +63,16 @@ internal fn Scale.measure(self) -> Measure {
   mean(@total.value(), @pairs)
 }
 
-// The claims above are written in terms of this definition.
+// The claims above are written in terms of these definitions.
 
 internal spec fn has_pair(values: Map<Int, F64>, season: Int) -> Bool {
   any later, _ in values {
     any earlier, _ in values { later - earlier == season }
   }
+}
+
+// A new period makes a pair with each known one that's a season away.
+spec fn pairs_made_by(period: Int, values: Map<Int, F64>, season: Int) -> Int {
+  if values.has(period) { return 0 }
+  values.keys().count(known => (known - period).abs() == season)
 }

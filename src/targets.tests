@@ -1,3 +1,4 @@
+import random
 import ./samples { day, figure, morning }
 
 fn sales() -> Series {
@@ -43,4 +44,38 @@ test "any figure can be a truth" {
   only = figure(2, 3, each(-1.7e308, -2.5, 0.0, 5e-324, 1.7e308))
   plan = Plan { origins: [morning(2)], horizons: [1] }
   expect targets_of(Series("profit", [only]), 0, plan)[0].outcome == :truth(only)
+}
+
+// A tenth of the periods come late and a tenth are revised, each at any time up to the last day.
+// The values are whole numbers, so a plain total is exact.
+fn expect_plain_scales(seed: u32, days: Size, season: Int) {
+  require season >= 1
+
+  var rng = random.new(seed), log = List<Figure>()
+  for period in 0..days {
+    first = period + 1 + if rng.chance(0.1) { rng.below(days - period) } else { 0 }
+    log.push(figure(period, first, F64(rng.below(1000))))
+    if rng.chance(0.1) {
+      log.push(figure(period, first + 1 + rng.below(days + 1 - first), F64(rng.below(1000))))
+    }
+  }
+
+  plan = Plan { origins: [days / 2, days - 1, days + 1].map(morning), horizons: [1], season }
+  for target in targets_of(Series("long", log), 0, plan.in_order()) {
+    known = log.filter(one => one.published <= target.origin.at)
+    latest = Map.of(known, one => (one.period, one.value))
+    changes = latest.filter_map((period, value) => (value - try latest.get(period - season)).abs())
+    expect target.scale
+      == if changes.is_empty() { :undefined } else { :value(changes.sum() / F64(changes.size)) }
+  }
+}
+
+type Days = Int where 1 <= it <= 3000
+
+test "the scale is the mean change in all that's known, however old" (seed: u32, days: Days) {
+  expect_plain_scales(seed, days, each(1, 7, 365))
+}
+
+test "the scale is still that over 100,000 periods" {
+  expect_plain_scales(1, 100_000, each(1, 8760))
 }
