@@ -1,12 +1,7 @@
 # Notes
 
 ## Open questions
-SPEC.md leaves these open. Each line gives the answer that the package takes for now.
-
-- **Which revision is the truth?** The caller chooses: the latest (the default), the first release, or the latest as of some time.
-- **Is a period that already had a figure at the starting point a fair target?** No, even if that figure was revised later. It's counted, and scored for nobody. So running totals of an unfinished period don't belong in a series.
-- **Should skipping a target cost a method anything?** No, it's only counted. So a method that skips the targets where it does badly, or gives an invalid forecast there, can go from losing to a baseline to beating it, and withholding risky ranges raises its coverage. The alternative is to score a baseline's forecast in place of a missing one, and a missing range as a miss.
-- **How exact must the numbers be?** Errors are added up in plain F64, so errors of 1e17, 3 and -1e17 have a bias of 0, and a bias that should be 0 may show as about 1e-17. The table rounds to the nearest, so a ratio of 0.996 shows as 1.00. The alternatives are exact sums, and more places near those values.
+None.
 
 ## Rules that must always hold
 1. My forecaster never receives a value or revision published after its starting point.
@@ -20,6 +15,10 @@ SPEC.md leaves these open. Each line gives the answer that the package takes for
 9. Coverage prints as 100.0% only if every scored range held, and as 0.0% only if none did.
 
 ## Other rules
+- The truth is the latest revision by default. A plan may choose the first release, or the latest as of some time.
+- A period that had a figure at the starting point is counted, and scored for nobody, even if that figure was revised later. So running totals of an unfinished period don't belong in a series.
+- A skipped forecast or range is counted, and costs a method nothing more.
+- Errors are added up in plain F64, so errors of 1e17, 3 and -1e17 have a bias of 0, and a bias that should be 0 may show as about 1e-17. A ratio of 0.996 may print as 1.00.
 - A figure published at the very moment of a starting point is known at it.
 - A series is refused if a value isn't finite, or if a period has two different values with one publication time. An exact repeat is accepted.
 - Two series, or two methods, can't share a name. "last value" and "last season" are taken by the baselines that run.

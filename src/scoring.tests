@@ -123,7 +123,7 @@ test "a range that one method withholds is dropped for all, and is counted" {
   expect comparison.scores.map(score => score.without_range) == [0, 1]
 }
 
-// NOTES.md asks the owner whether this should stay so.
+// NOTES.md makes this a rule, and README.md warns of it.
 test "a method can improve its own scores by skipping, and only the counts show it" {
   easy = target(10.0, [point(12.0), between(9.0, 11.0)])
   honest = comparison_of([easy, target(20.0, [point(18.0), between(9.0, 11.0)])]).scores[1]
