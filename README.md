@@ -80,7 +80,7 @@ Every method is scored on the targets that have a truth and a usable forecast fr
 | coverage | `coverage` | How often its ranges held the truth. Methods that give ranges are scored where all of them gave one. It prints as `>99.9%` or `<0.1%` where rounding would hide a miss or a hit. |
 | width | `range_width` | The mean width of those ranges. |
 
-A target is "without a scale" if its series had shown no change over a season by its origin, or had no two figures a season apart, as for a product that's new or hasn't sold yet. The heading counts those targets. They're left out of every method's scaled error, and still count in every other measure. If no compared target has a scale, the scaled error is undefined, and if any scale overflowed, it's overflowed.
+A target is "without a scale" if its series had shown no change over a season by its origin, or had no two figures a season apart, as for a product that's new or hasn't sold yet. The heading counts those targets. They're left out of every method's scaled error, and still count in every other measure. If no compared target has a scale, the scaled error is undefined, and if the scale of any of them overflowed, it's overflowed.
 
 A `Measure` is `:value(number)`, `:undefined` if a denominator is zero, or `:overflowed` if the arithmetic outgrew an F64. Over series in different units, only the scaled error and the coverage weigh them fairly.
 
@@ -97,11 +97,11 @@ Proved:
 - **Refusals.** A series, a bench or a run is refused for just the reasons in NOTES.md, or because the forecaster failed.
 
 Where the proofs stop:
-- The scaled error is proved to use each target's `scale`. That a known scale is the mean change over a season, in the revisions known at the origin, is only tested.
+- The scaled error is proved to use each target's `scale`. That a known scale is the mean change over a season, over the whole history and in the revisions known at the origin, is only tested, on up to 100,000 periods with revisions of any age.
 - That a bench runs the right baseline under each name, with the plan's season, is only tested. So is the one-line function that calls your forecaster, and which error a refusal gives.
 - The proofs about `run` are checked with the forecasters in this project: the baselines, the demo's and those in test/.
 - The measures are proved to be their formulas in F64 arithmetic, added up in the targets' order. Nothing bounds the rounding error.
-- The proofs end at a `Report`'s fields. The printed table is tested by examples, and so is the calendar.
+- The proofs end at a `Report`'s fields. What's printed is only tested, by examples and on random counts and measures. That includes the rule that coverage only prints as 100.0% if every range held, and as 0.0% if none did. The calendar is only tested too.
 - The claims are about calls that return. Indexes and integer overflow are checked at run time.
 
 Whole trials are also tested against a plain model. The random series have gaps, late figures and revisions, and values that are negative, tiny or huge, and the methods give every kind of unusable answer.
