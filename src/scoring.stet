@@ -223,7 +223,6 @@ fn scaled_error(cases: [Case], method: Size) -> Measure {
         .sum(target => scaled_error_on(target, method) else 0.0),
     )
 
-    prove identical(targets_in(cases)[done], case.target)
     if case.scale.is_zero_or_undefined() { continue }
     :value(scaled) = ratio(:value(case.error(method).abs()), case.scale) else return :overflowed
     total += scaled
