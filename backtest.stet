@@ -13,6 +13,7 @@ import ./src/plan
 import ./src/report
 import ./src/scoring
 import ./src/series
+import ./src/span
 import ./src/targets
 
 pub type Figure = history.Figure
@@ -21,6 +22,8 @@ pub type Series = series.Series
 pub type SeriesError = series.SeriesError
 
 pub type Horizon = forecast.Horizon
+pub type Span = span.Span
+pub type SpanError = span.SpanError
 pub type Origin = forecast.Origin
 pub type Request = forecast.Request
 pub type Forecast = forecast.Forecast
