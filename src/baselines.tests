@@ -17,7 +17,7 @@ fn points(
   var replay = Replay(series, 3)
   _ = replay.advance(day(0))
   origin = Origin { at: day(0), period: 6 }
-  forecaster(Request(series, origin, horizons, replay.history, replay.slots))
+  forecaster(Request(series, origin, horizons, [], replay.history, replay.slots))
     .map(forecast => (Int(forecast.horizon), forecast.value))
 }
 

@@ -1,7 +1,7 @@
 // Runs forecasters over one set of targets, and collects their answers.
 import ./baselines { last_season, last_value }
 import ./forecast { Answer, Forecast, Horizon, Origin, Request, answers_for, is_answer_to }
-import ./plan { Plan, asks_the_same, is_in_order, is_in_time_order }
+import ./plan { Plan, are_asked_by, asks_the_same, is_in_order, is_in_time_order }
 import ./report { Report, is_report_on, report_on }
 import ./series { Replay, Series, is_known_at }
 import ./targets { Target, has_right_outcome, is_at, is_fair, is_scaled_when_known, targets_of }
@@ -97,7 +97,7 @@ fn index_by_name(series: [Series]) -> Map<Text, Size> {
 fn check_periods(plan: Plan) {
   claim succeeds == has_room(plan)
 
-  farthest = plan.horizons.max() else return
+  farthest = (plan.horizons + plan.spans.map(span => span.last)).max() else return
   for origin in plan.origins {
     if origin.period.checked_add(farthest) is none { fail BenchError.period_too_large(origin) }
   }
@@ -111,12 +111,14 @@ pub fn Bench.run<E>(edit self, take name: Text, forecaster: fn(Request) -> List<
   claim if fails { identical(self, old self) }
   claim fails == ((old @methods).has(old name) or ask failed _)
 
-  // The forecaster gets just what had been published, and is asked about every horizon.
+  // The forecaster gets just what had been published, and is asked about every horizon and span.
   claim before ask(request, _) {
-    request.horizons == old @plan.horizons and any one in old @series {
-      one.name == request.series
-        and is_known_at(request.history.figures, one.figures, request.origin.at)
-    }
+    are_asked_by(request.horizons, old @plan)
+      and request.spans == old @plan.spans
+      and any one in old @series {
+        one.name == request.series
+          and is_known_at(request.history.figures, one.figures, request.origin.at)
+      }
   }
 
   // Nor can it remember the future from an earlier call.
@@ -211,6 +213,7 @@ fn collect_answers<E>(
     }
   }
 
+  horizons = plan.asked_horizons()
   var replays = series.map(one => Replay(one, plan.season))
   var answers = List.filled(series.size, List<Answer>())
   for done, origin in plan.origins {
@@ -237,7 +240,7 @@ fn collect_answers<E>(
       }
 
       _ = replays[at].advance(origin.at)
-      request = Request(one, origin, plan.horizons, replays[at].history, replays[at].slots)
+      request = Request(one, origin, horizons, plan.spans, replays[at].history, replays[at].slots)
       forecasts = ask(request, forecaster)
       fresh = answers_for(plan.horizons, forecasts)
       prove every nth, answer in fresh { was_answered(answer, one, origin, plan.horizons[nth]) }
@@ -264,10 +267,11 @@ spec fn is_index_of(index: Map<Text, Size>, series: [Series]) -> Bool {
     and every at, one in series { index.get(one.name) == at }
 }
 
-// Every target's period fits in an Int.
+// Every period that's listed or covered fits in an Int.
 spec fn has_room(plan: Plan) -> Bool {
   every origin in plan.origins {
-    every horizon in plan.horizons { origin.period + horizon <= Int.max_value() }
+    (every horizon in plan.horizons { origin.period + horizon <= Int.max_value() })
+      and every span in plan.spans { origin.period + span.last <= Int.max_value() }
   }
 }
 

@@ -1,5 +1,6 @@
 import ./history { Figure }
 import ./samples { day, figure, morning }
+import ./span { Span }
 
 fn sales() -> Series {
   Series("sales", [figure(0, 1, 10.0), figure(1, 2, 14.0), figure(1, 3, 12.0), figure(2, 3, 20.0)])
@@ -27,6 +28,21 @@ test "a forecaster sees each starting point as it was, in order of time across a
     ("sales", morning(3), [figure(0, 1, 10.0), figure(1, 3, 12.0), figure(2, 3, 20.0)]),
     ("visits", morning(3), [figure(0, 3, 7.0)]),
   ]
+}
+
+test "a forecaster is told the spans, and still called once for each series and starting point" {
+  spans: List<Span> = [Span(3, 5), Span(2, 4), Span(3, 5)]
+  var bench = Bench([sales(), visits()], Plan { ..new_bench().plan, horizons: [7, 3], spans })
+  var calls = 0
+  bench.run("spy", request => {
+    expect request.horizons == [2, 3, 4, 5, 7]
+    expect request.spans == [Span(2, 4), Span(3, 5)]
+    calls += 1
+    []
+  })
+
+  expect calls == 4
+  expect bench.report().comparisons.map(comparison => comparison.horizon) == [3, 7]
 }
 
 test "each answer is filed under the target that it was for" {
@@ -71,6 +87,22 @@ test "a target beyond the last possible period is refused" {
   origins = [Origin { at: day(1), period: Int.max_value() - 1 }]
   expect Bench([sales()], Plan { origins, horizons: [1] }).targets.size == 1
   expect Bench([sales()], Plan { origins, horizons: [2, 1] }) fails :period_too_large(_)
+}
+
+test "a span that reaches beyond the last possible period is refused" {
+  origins = [Origin { at: day(1), period: Int.max_value() - 2 }]
+  expect Bench([sales()], Plan { origins, spans: [Span(1, 2)] }).methods == ["last value"]
+  expect Bench([sales()], Plan {
+    origins,
+    horizons: [1],
+    spans: [Span(0, 3), Span(1, 2)],
+  }) fails :period_too_large(_)
+}
+
+test "a span may end at the last possible horizon" {
+  span = Span(Int.max_value() - 1, Int.max_value())
+  bench = Bench([sales()], Plan { origins: [morning(1)], spans: [span] })
+  expect bench.plan.asked_horizons() == [span.first, span.last]
 }
 
 test "a refusal says what's wrong" {

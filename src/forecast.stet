@@ -2,6 +2,7 @@
 import ./history { History }
 import ./series { Series, is_known_at }
 import ./slots { Slots }
+import ./span { Span }
 
 // A distance ahead, in periods. 0 is the starting point's own period, whose figure may not be out
 // yet.
@@ -16,7 +17,8 @@ pub data Origin { at: Moment, period: Int }
 pub type Request {
   pub readonly series: Str,
   pub readonly origin: Origin,
-  pub readonly horizons: [Horizon],
+  pub readonly horizons: [Horizon],  // Those that the plan lists, and those that its spans cover.
+  pub readonly spans: [Span],
   pub readonly history: read History,
   internal readonly slots: read Slots,
 }
@@ -28,6 +30,7 @@ internal fn Request.new(
   series: Series,
   origin: Origin,
   horizons: [Horizon],
+  spans: [Span],
   history: History,
   slots: Slots,
 ) -> Request {
@@ -35,7 +38,7 @@ internal fn Request.new(
   proved require slots.covers(history.figures)
   proved require horizons.all_distinct(horizon => horizon)
 
-  Request { series: series.name, origin, horizons, history, slots }
+  Request { series: series.name, origin, horizons, spans, history, slots }
 }
 
 // Returns the period that a forecast at this horizon is for.

@@ -1,27 +1,43 @@
 // What a trial asks of every method.
 import ./baselines { Season }
 import ./forecast { Horizon, Origin }
+import ./span { Span }
 
 // Which revision of a period its forecasts are scored against.
 pub type Truth = latest | first_release | as_of(Moment)
 
-// The origins and horizons may be in any order, and a repeated one counts once. A season of 1 means
-// that the series have none.
+// The origins, horizons and spans may be in any order, and a repeated one counts once. A season of
+// 1 means that the series have none.
 pub data Plan {
   origins: List<Origin>,
-  horizons: List<Horizon>,
+  horizons: List<Horizon> = [],
+  spans: List<Span> = [],
   season: Season = 1,
   truth: Truth = :latest,
 }
 
-// Returns the plan with its origins and horizons in ascending order, and each of them once.
+// Returns the plan with its origins, horizons and spans in ascending order, and each once.
 internal fn Plan.in_order(self) -> Plan {
   claim is_in_order(result) and asks_the_same(result, self)
 
   var origins = Set.of(@origins).keys(), horizons = Set.of(@horizons).keys()
+  var spans = Set.of(@spans).keys()
   origins.sort_by(origin => (origin.at, origin.period))
   horizons.sort()
-  Plan { ..self, origins, horizons }
+  spans.sort_by(span => (span.first, span.last))
+  Plan { ..self, origins, horizons, spans }
+}
+
+// Returns the horizons that a forecaster is asked for.
+internal fn Plan.asked_horizons(self) -> List<Horizon> {
+  claim are_asked_by(result, self)
+
+  var asked = Set.of(@horizons)
+  for span in @spans {
+    for horizon in span.first..=span.last { asked.add(horizon) }
+  }
+
+  asked.keys().sorted()
 }
 
 internal spec fn is_in_time_order(origins: [Origin]) -> Bool {
@@ -30,19 +46,42 @@ internal spec fn is_in_time_order(origins: [Origin]) -> Bool {
   }
 }
 
-// The origins and horizons are in ascending order, and none is repeated.
+spec fn is_ascending(horizons: [Horizon]) -> Bool {
+  every i in 0..horizons.size {
+    every j in 0..i { horizons[j] < horizons[i] }
+  }
+}
+
+spec fn are_in_span_order(spans: [Span]) -> Bool {
+  every i in 0..spans.size {
+    every j in 0..i {
+      spans[j].first < spans[i].first
+        or (spans[j].first == spans[i].first and spans[j].last < spans[i].last)
+    }
+  }
+}
+
+// The origins, horizons and spans are in ascending order, and none is repeated.
 internal spec fn is_in_order(plan: Plan) -> Bool {
   is_in_time_order(plan.origins)
     and plan.origins.all_distinct(origin => origin)
-    and every i in 0..plan.horizons.size {
-      every j in 0..i { plan.horizons[j] < plan.horizons[i] }
-    }
+    and is_ascending(plan.horizons)
+    and are_in_span_order(plan.spans)
 }
 
-// The plans only differ in the order of their origins and horizons, and in repeats.
+// The plans only differ in the order of their origins, horizons and spans, and in repeats.
 internal spec fn asks_the_same(plan: Plan, other: Plan) -> Bool {
   (every origin: Origin { plan.origins.has(origin) == other.origins.has(origin) })
     and (every horizon: Horizon { plan.horizons.has(horizon) == other.horizons.has(horizon) })
+    and (every span: Span { plan.spans.has(span) == other.spans.has(span) })
     and plan.season == other.season
     and plan.truth == other.truth
+}
+
+// They're just the horizons that the plan lists or a span covers, once each and in ascending order.
+internal spec fn are_asked_by(horizons: [Horizon], plan: Plan) -> Bool {
+  is_ascending(horizons) and every horizon: Horizon {
+    horizons.has(horizon)
+      == (plan.horizons.has(horizon) or any span in plan.spans { span.covers(horizon) })
+  }
 }
