@@ -15,6 +15,7 @@ import ./src/scoring
 import ./src/series
 import ./src/span
 import ./src/targets
+import ./src/totals
 
 pub type Figure = history.Figure
 pub type History = history.History
@@ -38,6 +39,8 @@ pub type Plan = plan.Plan
 pub type Truth = plan.Truth
 pub type Target = targets.Target
 pub type Outcome = targets.Outcome
+pub type Total = totals.Total
+pub type TotalOutcome = targets.Outcome<F64>
 pub type Bench = bench.Bench
 pub type BenchError = bench.BenchError
 

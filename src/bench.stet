@@ -4,15 +4,19 @@ import ./forecast { Answer, Forecast, Horizon, Origin, Request, answers_for, is_
 import ./plan { Plan, are_asked_by, asks_the_same, is_in_order, is_in_time_order }
 import ./report { Report, is_report_on, report_on }
 import ./series { Replay, Series, is_known_at }
-import ./targets { Target, has_right_outcome, is_at, is_fair, is_scaled_when_known, targets_of }
+import ./targets {
+  Settled, Target, has_right_outcome, is_at, is_fair, is_scaled_when_known, targets_of,
+}
+import ./totals { Total }
 
 // The methods begin with the baselines: "last value", and "last season" if the plan has seasons.
-// The targets are in order of series, then origin, then horizon.
+// The targets and totals are in order of series, then origin, then horizon or span.
 pub type Bench {
   pub readonly series: List<Series>,
   pub readonly plan: Plan,
   pub readonly methods: List<Text>,
   pub readonly targets: List<Target>,
+  pub readonly totals: List<Total>,
   series_by_name: Map<Text, Size>,
   baseline_count: Size = 0,
 }
@@ -36,7 +40,7 @@ pub BenchError is Shown {
   }
 }
 
-// Settles the targets, and runs the baselines on them.
+// Settles the targets and totals, and runs the baselines on them.
 pub fn Bench.new(take series: List<Series>, plan: Plan) -> Bench fails BenchError {
   claim succeeds == (are_named_apart(old series) and has_room(plan))
   claim if succeeds {
@@ -49,8 +53,8 @@ pub fn Bench.new(take series: List<Series>, plan: Plan) -> Bench fails BenchErro
   series_by_name = index_by_name(series)
   check_periods(plan)
   in_order = plan.in_order()
-  targets = all_targets(series, in_order)
-  var bench = Bench { series, plan: in_order, methods: [], targets, series_by_name }
+  Settled { targets, totals } = all_targets(series, in_order)
+  var bench = Bench { series, plan: in_order, methods: [], targets, totals, series_by_name }
   bench.run("last value", last_value)
   if plan.season > 1 {
     bench.run("last season", request => last_season(request, plan.season))
@@ -60,22 +64,24 @@ pub fn Bench.new(take series: List<Series>, plan: Plan) -> Bench fails BenchErro
   bench
 }
 
-fn all_targets(series: [Series], plan: Plan) -> List<Target> {
+fn all_targets(series: [Series], plan: Plan) -> Settled {
   proved require is_in_time_order(plan.origins)
 
-  claim is_laid_out(result, series.size, plan)
-  claim every target in result {
+  claim is_laid_out(result.targets, series.size, plan)
+  claim every target in result.targets {
     is_settled(target, series, plan) and target.answers.is_empty()
   }
 
-  var targets = List<Target>()
+  var all = Settled {}
   for index, one in series {
-    invariant is_laid_out(targets, index, plan)
+    invariant is_laid_out(all.targets, index, plan)
 
-    targets.append(targets_of(one, index, plan))
+    Settled { targets, totals } = targets_of(one, index, plan)
+    all.targets.append(targets)
+    all.totals.append(totals)
   }
 
-  targets
+  all
 }
 
 // Forecasters and reports tell series apart by their names.

@@ -58,6 +58,13 @@ test "each answer is filed under the target that it was for" {
   }
 }
 
+test "there's a total for each series, starting point and span, in that order" {
+  bench = Bench([sales(), visits()], Plan { ..new_bench().plan, spans: [Span(2, 3), Span(1, 2)] })
+  expect bench.totals.map(total => (Int(total.series), total.origin.period, Int(total.span.first)))
+    == [(0, 1, 1), (0, 1, 2), (0, 2, 1), (0, 2, 2), (1, 1, 1), (1, 1, 2), (1, 2, 1), (1, 2, 2)]
+  expect bench.targets == new_bench().targets
+}
+
 test "the baselines run first, and the seasonal one only if there are seasons" {
   expect new_bench().methods == ["last value"]
   bench = Bench([sales()], Plan { origins: [morning(3)], horizons: [1], season: 2 })

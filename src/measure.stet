@@ -14,7 +14,7 @@ pub Measure is Shown {
   }
 }
 
-// Every measure is made here.
+// Every division is made here.
 internal fn quotient(numerator: F64, denominator: F64) -> Measure {
   claim (result is :undefined) == (denominator == 0.0)
   claim (result is :value(_))
@@ -49,6 +49,22 @@ internal fn ratio(numerator: Measure, denominator: Measure) -> Measure {
   :value(above) = numerator else return :overflowed
   :value(below) = denominator else return :overflowed
   quotient(above, below)
+}
+
+internal fn Measure.times(self, count: Size) -> Measure {
+  claim if self is :value(number) {
+    if (number * F64(count)).is_finite() {
+      result is :value(product) and identical(product, number * F64(count))
+    } else {
+      result is :overflowed
+    }
+  } else {
+    identical(result, self)
+  }
+
+  :value(number) = self else return self
+  product = number * F64(count)
+  if product.is_finite() { :value(product) } else { :overflowed }
 }
 
 internal fn Measure.is_zero_or_undefined(self) -> Bool {

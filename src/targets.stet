@@ -5,11 +5,12 @@ import ./measure { Measure }
 import ./plan { Plan, Truth, is_in_time_order }
 import ./scale { Scale, has_pair }
 import ./series { Replay, Series, is_known_at }
+import ./totals { Total, total_outcome }
 
 // Only a target with a `truth` can be scored. One is `already_known` if its period had any figure
 // at the starting point. Keeping those that were revised later would pick targets by how they
 // turned out.
-pub type Outcome = truth(Figure) | already_known | no_truth
+pub type Outcome<Actual = Figure> = truth(Actual) | already_known | no_truth
 
 // One period of one series, seen from one starting point.
 pub data Target {
@@ -23,19 +24,23 @@ pub data Target {
 
 pub fn Target.has_truth(self) -> Bool { @outcome is :truth(_) }
 
-// Returns one series' targets, in order of origin and then of horizon.
-internal fn targets_of(series: Series, index: Size, plan: Plan) -> List<Target> {
+internal data Settled { targets: List<Target> = [], totals: List<Total> = [] }
+
+// Returns one series' targets and totals, in order of origin and then of horizon or span. They
+// share one replay, which is most of the work for a long history.
+internal fn targets_of(series: Series, index: Size, plan: Plan) -> Settled {
   proved require is_in_time_order(plan.origins)
 
-  claim result.size == plan.origins.size * plan.horizons.size
-  claim every target in result { target.series == index and target.answers.is_empty() }
-  claim every place, target in result { is_at(target, place, plan) }
-  claim every target in result { is_fair(target, series.figures) }
-  claim every target in result { has_right_outcome(target, series.figures, plan.truth) }
-  claim every target in result { is_scaled_when_known(target, series.figures, plan.season) }
+  claim result.targets.size == plan.origins.size * plan.horizons.size
+  claim every target in result.targets { target.series == index and target.answers.is_empty() }
+  claim every place, target in result.targets { is_at(target, place, plan) }
+  claim every target in result.targets { is_fair(target, series.figures) }
+  claim every target in result.targets { has_right_outcome(target, series.figures, plan.truth) }
+  claim every target in result.targets { is_scaled_when_known(target, series.figures, plan.season) }
 
   truths = truths_of(series, plan.truth)
-  var replay = Replay(series), scale = Scale(plan.season), targets = List<Target>()
+  var replay = Replay(series), scale = Scale(plan.season)
+  var targets = List<Target>(), totals = List<Total>()
   for done, origin in plan.origins {
     invariant every known in replay.history.figures {
       done > 0 and known.published <= plan.origins[done - 1].at
@@ -54,9 +59,14 @@ internal fn targets_of(series: Series, index: Size, plan: Plan) -> List<Target> 
       outcome = outcome_of(origin.period + horizon, replay.history, truths)
       targets.push(Target { series: index, origin, horizon, outcome, scale: measure })
     }
+
+    for span in plan.spans {
+      outcome = total_outcome(origin, span, replay.history, truths)
+      totals.push(Total { series: index, origin, span, outcome, scale: measure.times(span.size()) })
+    }
   }
 
-  targets
+  Settled { targets, totals }
 }
 
 fn truths_of(series: Series, truth: Truth) -> History {
@@ -69,7 +79,7 @@ fn truths_of(series: Series, truth: Truth) -> History {
   }
 }
 
-fn outcome_of(period: Int, known: History, truths: History) -> Outcome {
+internal fn outcome_of(period: Int, known: History, truths: History) -> Outcome {
   claim (result is :already_known) == any figure in known.figures { figure.period == period }
   claim if result is :truth(figure) { figure.period == period and is_among(figure, truths.figures) }
   claim if result is :no_truth {
