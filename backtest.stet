@@ -30,6 +30,8 @@ pub type Request = forecast.Request
 pub type Forecast = forecast.Forecast
 pub type Range = forecast.Range
 pub type Answer = forecast.Answer
+pub type Estimate = forecast.Estimate
+pub type TotalAnswer = forecast.Answer<Estimate>
 pub type Season = baselines.Season
 pub type Measure = measure.Measure
 

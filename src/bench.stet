@@ -1,9 +1,12 @@
 // Runs forecasters over one set of targets, and collects their answers.
 import ./baselines { last_season, last_value }
-import ./forecast { Answer, Forecast, Horizon, Origin, Request, answers_for, is_answer_to }
+import ./forecast {
+  Answer, Estimate, Forecast, Horizon, Origin, Request, answers_for, is_answer_to,
+}
 import ./plan { Plan, are_asked_by, asks_the_same, is_in_order, is_in_time_order }
 import ./report { Report, is_report_on, report_on }
 import ./series { Replay, Series, is_known_at }
+import ./sums { total_answers_for }
 import ./targets {
   Settled, Target, has_right_outcome, is_at, is_fair, is_scaled_when_known, targets_of,
 }
@@ -137,7 +140,7 @@ pub fn Bench.run<E>(edit self, take name: Text, forecaster: fn(Request) -> List<
 
   // It adds one method and its answers, and changes nothing else.
   claim if succeeds {
-    identical(self, Bench { ..old self, methods: @methods, targets: @targets })
+    identical(self, Bench { ..old self, methods: @methods, targets: @targets, totals: @totals })
       and @methods == old @methods + [old name]
       and @targets.size == old @targets.size
       and every at, target in @targets { has_one_more_answer(target, (old @targets)[at]) }
@@ -156,7 +159,7 @@ pub fn Bench.run<E>(edit self, take name: Text, forecaster: fn(Request) -> List<
   }
 
   if @methods.has(name) { fail BenchError.repeated_method(name) }
-  answers = collect_answers(@series, @plan, forecaster)
+  (answers, total_answers) = collect_answers(@series, @plan, forecaster)
   per_series = @plan.origins.size * @plan.horizons.size
   for at, edit target in @targets {
     invariant @targets.size == old @targets.size
@@ -167,6 +170,11 @@ pub fn Bench.run<E>(edit self, take name: Text, forecaster: fn(Request) -> List<
     }
 
     target.answers.push(answers[target.series][at - target.series * per_series])
+  }
+
+  totals_per_series = @plan.origins.size * @plan.spans.size
+  for at, edit total in @totals {
+    total.answers.push(total_answers[total.series][at - total.series * totals_per_series])
   }
 
   @methods.push(name)
@@ -202,19 +210,19 @@ pub fn Bench.report_for(self, series: Str) -> Report? {
   report_on(targets, @plan.horizons, @methods, @baseline_count)
 }
 
-// Returns each series' answers, in its targets' order. All the series move through time together,
-// so even a forecaster that remembers its earlier calls has seen nothing from after its starting
-// point.
+// Returns each series' answers, in its targets' order and in its totals'. All the series move
+// through time together, so even a forecaster that remembers its earlier calls has seen nothing
+// from after its starting point.
 fn collect_answers<E>(
   series: [Series],
   plan: Plan,
   forecaster: fn(Request) -> List<Forecast> fails E,
-) -> List<List<Answer>> fails E {
+) -> (List<List<Answer>>, List<List<Answer<Estimate>>>) fails E {
   proved require is_in_order(plan)
 
   claim if succeeds { ask.calls.size == plan.origins.size * series.size }
   claim if succeeds {
-    result.size == series.size and every at, row in result {
+    result.0.size == series.size and every at, row in result.0 {
       row.size == plan.origins.size * plan.horizons.size and were_answered(row, series[at], plan)
     }
   }
@@ -222,6 +230,7 @@ fn collect_answers<E>(
   horizons = plan.asked_horizons()
   var replays = series.map(one => Replay(one, plan.season))
   var answers = List.filled(series.size, List<Answer>())
+  var total_answers = List.filled(series.size, List<Answer<Estimate>>())
   for done, origin in plan.origins {
     invariant ask.calls.size == done * series.size
     invariant every replay in replays {
@@ -252,10 +261,11 @@ fn collect_answers<E>(
       prove every nth, answer in fresh { was_answered(answer, one, origin, plan.horizons[nth]) }
       answers[at].append(fresh)
       prove were_answered(answers[at], one, plan)
+      total_answers[at].append(total_answers_for(plan.spans, forecasts))
     }
   }
 
-  answers
+  (answers, total_answers)
 }
 
 // A claim can't name the calls of a closure, so they all go through here.

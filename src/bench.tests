@@ -65,6 +65,24 @@ test "there's a total for each series, starting point and span, in that order" {
   expect bench.targets == new_bench().targets
 }
 
+test "each sum is filed under the total that it was for" {
+  plan = Plan { ..new_bench().plan, horizons: [2], spans: [Span(1, 2), Span(2, 4), Span(7, 8)] }
+  var bench = Bench([sales(), visits()], plan)
+  bench.run("labels", request => request.horizons.map(horizon => {
+    Forecast {
+      horizon,
+      value: F64(request.series.size * 1000 + request.origin.period * 100 + horizon),
+    }
+  }))
+
+  expect bench.totals.size == 12
+  for total in bench.totals {
+    label = bench.series[total.series].name.size * 1000 + total.origin.period * 100
+    sum = total.span.size() * (2 * label + total.span.first + total.span.last) / 2
+    expect total.answers[1] == :given(Estimate { value: F64(sum) })
+  }
+}
+
 test "the baselines run first, and the seasonal one only if there are seasons" {
   expect new_bench().methods == ["last value"]
   bench = Bench([sales()], Plan { origins: [morning(3)], horizons: [1], season: 2 })
@@ -75,13 +93,14 @@ test "the baselines run first, and the seasonal one only if there are seasons" {
 data ModelFailed {}
 
 test "a forecaster's failure reaches the caller, and leaves nothing behind" {
-  var bench = new_bench()
+  before = Bench([sales(), visits()], Plan { ..new_bench().plan, spans: each([], [Span(1, 2)]) })
+  var bench = copy before
   expect bench.run("flaky", request => {
     if request.origin.at == day(3) { fail ModelFailed {} }
     last_value(request)
   }) fails ModelFailed {}
 
-  expect bench == new_bench()
+  expect bench == before
 }
 
 test "a name can't be used twice" {

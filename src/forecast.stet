@@ -51,13 +51,26 @@ pub fn Range.holds(self, value: F64) -> Bool { @low <= value <= @high }
 
 pub data Forecast { horizon: Horizon, value: F64, range: Range? = none }
 
-// What a method had to say about one target.
-pub type Answer = given(Forecast) | missing | invalid
+// A predicted value and range, whatever they're for.
+pub data Estimate { value: F64, range: Range? = none }
+
+// What a method had to say about one target, or as an Estimate about one total.
+pub type Answer<Given = Forecast> = given(Given) | missing | invalid
 
 // Picks each horizon's answer out of what a forecaster returned.
 internal fn answers_for(horizons: [Horizon], forecasts: [Forecast]) -> List<Answer> {
   claim result.size == horizons.size
   claim every nth, answer in result { is_answer_to(answer, horizons[nth], forecasts) }
+
+  answers = by_horizon(forecasts)
+  horizons.map(horizon => answers.get(horizon) else :missing)
+}
+
+// A horizon whose answer is missing has no entry.
+internal fn by_horizon(forecasts: [Forecast]) -> Map<Horizon, Answer> {
+  claim every horizon: Horizon {
+    is_answer_to(result.get(horizon) else :missing, horizon, forecasts)
+  }
 
   var answers = Map<Horizon, Answer>()
   for done, forecast in forecasts {
@@ -70,7 +83,7 @@ internal fn answers_for(horizons: [Horizon], forecasts: [Forecast]) -> List<Answ
     answers[forecast.horizon] = if is_valid { :given(forecast) } else { :invalid }
   }
 
-  horizons.map(horizon => answers.get(horizon) else :missing)
+  answers
 }
 
 fn is_usable(forecast: Forecast) -> Bool {

@@ -1,18 +1,19 @@
 // The totals to be forecast. Like targets, they're settled before any method runs.
-import ./forecast { Origin }
+import ./forecast { Answer, Estimate, Origin }
 import ./history { History }
 import ./measure { Measure }
 import ./span { Span }
 import ./targets { Outcome, outcome_of }
 
-// The periods that a span covers in one series, seen from one starting point. A truth whose sum
-// overflowed is an infinity.
+// The periods that a span covers in one series, seen from one starting point. A truth or an answer
+// whose sum overflowed is an infinity.
 pub data Total {
   series: Size,  // An index into the bench's series.
   origin: Origin,
   span: Span,
   outcome: Outcome<F64>,
   scale: Measure,
+  answers: List<Answer<Estimate>> = [],  // One for each of the bench's methods.
 }
 
 internal fn total_outcome(
