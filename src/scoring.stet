@@ -1,13 +1,13 @@
 // Compares the methods at one horizon.
-import ./forecast { Forecast, Horizon, Range }
+import ./forecast { Estimate, Horizon, Range }
 import ./measure { Measure, mean, ratio }
+import ./scorable { Scorable }
 import ./scoring_spec {
   bias_over, compared_among, coverage_over, error_on, error_over, forecast_on, gives_ranges,
   held_on, invalid_among, is_comparable, is_comparison_of, is_ranged, missing_among, range_on,
   ranged_among, scaled_among, scaled_error_on, scaled_error_over, truth_of, unranged_among,
   width_on, width_over,
 }
-import ./targets { Target }
 
 // Each target is counted in exactly one of `already_known`, `no_truth`, `incomplete` and
 // `compared`.
@@ -41,34 +41,39 @@ pub data Score {
 
 // A target that has a truth, and a forecast from every method. Only these can be scored. The
 // claims tie it to that target, so that each measure can be stated of the targets themselves.
-type Case { truth: F64, scale: Measure, forecasts: List<Forecast>, target: ProofOnly<Target> }
-  claim identical(@truth, truth_of(@target)) and identical(@scale, @target.scale)
-  claim @forecasts.size == @target.answers.size
+type Case<T: Scorable> {
+  truth: F64,
+  scale: Measure,
+  forecasts: List<Estimate>,
+  target: ProofOnly<T>,
+}
+  claim identical(@truth, truth_of(@target)) and identical(@scale, @target.scale())
+  claim @forecasts.size == @target.method_count()
   claim every method, forecast in @forecasts {
     identical(forecast_on(@target, method), some(forecast))
   }
 
-fn case_of(target: Target) -> Case? {
+fn case_of<T: Scorable>(target: T) -> Case<T>? {
   claim (result is not none) == is_comparable(target)
   claim if result is some(case) { identical(case.target, target) }
 
-  :truth(truth) = target.outcome else return none
-  var forecasts = List<Forecast>()
-  for answer in target.answers {
-    :given(forecast) = answer else return none
+  :truth(truth) = target.outcome() else return none
+  var forecasts = List<Estimate>()
+  for method in 0..target.method_count() {
+    some(:given(forecast)) = target.answer(method) else return none
     forecasts.push(forecast)
   }
 
-  Case { truth: truth.value, scale: target.scale, forecasts, target: proof_only(target) }
+  Case { truth, scale: target.scale(), forecasts, target: proof_only(target) }
 }
 
-fn cases_of(targets: [read Target], method_count: Size) -> List<Case> {
-  require every target in targets { target.answers.size == method_count }
+fn cases_of<T: Scorable>(targets: [read T], method_count: Size) -> List<Case<T>> {
+  require every target in targets { target.method_count() == method_count }
 
-  claim identical(targets_in(result), compared_among(targets))
+  claim identical(targets_in(result), compared_among<T>(targets))
   claim every case in result { case.forecasts.size == method_count }
 
-  var cases = List<Case>()
+  var cases = List<Case<T>>()
   for target in targets {
     if case_of(target) is some(case) { cases.push(case) }
   }
@@ -107,22 +112,22 @@ fn Case.range(self, method: Size) -> Range {
 }
 
 // The first `baselines` of the methods are the baselines.
-internal fn compare(
+internal fn compare<T: Scorable>(
   horizon: Horizon,
   methods: [Text],
   baselines: Size,
-  targets: [read Target],
+  targets: [read T],
 ) -> Comparison {
   require baselines <= methods.size
-  require every target in targets { target.answers.size == methods.size }
+  require every target in targets { target.method_count() == methods.size }
 
-  claim result.horizon == horizon and is_comparison_of(result, methods, baselines, targets)
+  claim result.horizon == horizon and is_comparison_of<T>(result, methods, baselines, targets)
 
   // Every target is accounted for.
   claim targets.size == result.already_known + result.no_truth + result.incomplete + result.compared
 
   // So is every compared one that the scaled error leaves out.
-  claim result.compared == scaled_among(compared_among(targets)).size + result.unscaled
+  claim result.compared == scaled_among(compared_among<T>(targets)).size + result.unscaled
 
   claim every score in result.scores {
     (score.bias is :undefined) == (result.compared == 0)
@@ -137,8 +142,8 @@ internal fn compare(
   Comparison {
     horizon,
     targets: targets.size,
-    already_known: targets.count(target => target.outcome is :already_known),
-    no_truth: targets.count(target => target.outcome is :no_truth),
+    already_known: targets.count(target => target.outcome() is :already_known),
+    no_truth: targets.count(target => target.outcome() is :no_truth),
     incomplete: targets.count(target => target.has_truth()) - cases.size,
     compared: cases.size,
     unscaled: cases.count(case => case.scale.is_zero_or_undefined()),
@@ -158,23 +163,23 @@ internal fn compare(
   }
 }
 
-fn count_missing(targets: [read Target], method: Size) -> Int {
-  require every target in targets { method < target.answers.size }
+fn count_missing<T: Scorable>(targets: [read T], method: Size) -> Int {
+  require every target in targets { method < target.method_count() }
 
-  claim result == missing_among(targets, method)
+  claim result == missing_among<T>(targets, method)
 
-  targets.count(target => target.has_truth() and target.answers[method] is :missing)
+  targets.count(target => target.has_truth() and target.answer(method) is some(:missing))
 }
 
-fn count_invalid(targets: [read Target], method: Size) -> Int {
-  require every target in targets { method < target.answers.size }
+fn count_invalid<T: Scorable>(targets: [read T], method: Size) -> Int {
+  require every target in targets { method < target.method_count() }
 
-  claim result == invalid_among(targets, method)
+  claim result == invalid_among<T>(targets, method)
 
-  targets.count(target => target.has_truth() and target.answers[method] is :invalid)
+  targets.count(target => target.has_truth() and target.answer(method) is some(:invalid))
 }
 
-fn count_unranged(cases: [Case], method: Size) -> Int {
+fn count_unranged<T: Scorable>(cases: [Case<T>], method: Size) -> Int {
   require every case in cases { method < case.forecasts.size }
 
   claim result == unranged_among(targets_in(cases), method)
@@ -182,7 +187,7 @@ fn count_unranged(cases: [Case], method: Size) -> Int {
   cases.count(case => not case.has_range(method))
 }
 
-fn bias(cases: [Case], method: Size) -> Measure {
+fn bias<T: Scorable>(cases: [Case<T>], method: Size) -> Measure {
   require every case in cases { method < case.forecasts.size }
 
   claim identical(result, bias_over(targets_in(cases), method))
@@ -192,7 +197,7 @@ fn bias(cases: [Case], method: Size) -> Measure {
   mean(errors.sum(), errors.size)
 }
 
-fn absolute_error(cases: [Case], method: Size) -> Measure {
+fn absolute_error<T: Scorable>(cases: [Case<T>], method: Size) -> Measure {
   require every case in cases { method < case.forecasts.size }
 
   claim identical(result, error_over(targets_in(cases), method))
@@ -204,7 +209,7 @@ fn absolute_error(cases: [Case], method: Size) -> Measure {
 
 // A case whose scale is zero or unknown is left out. That's the same for every method, since a
 // scale only depends on the history.
-fn scaled_error(cases: [Case], method: Size) -> Measure {
+fn scaled_error<T: Scorable>(cases: [Case<T>], method: Size) -> Measure {
   require every case in cases { method < case.forecasts.size }
 
   claim identical(result, scaled_error_over(targets_in(cases), method))
@@ -234,7 +239,7 @@ fn scaled_error(cases: [Case], method: Size) -> Measure {
 
 // Ranges are optional, so a method that gives none doesn't hold the others back. Those that give
 // any are scored where all of them gave one, so that their coverage is of the same targets.
-fn ranged_cases(cases: [Case], method_count: Size) -> List<Case> {
+fn ranged_cases<T: Scorable>(cases: [Case<T>], method_count: Size) -> List<Case<T>> {
   require every case in cases { case.forecasts.size == method_count }
 
   claim identical(targets_in(result), ranged_among(targets_in(cases)))
@@ -259,7 +264,7 @@ fn ranged_cases(cases: [Case], method_count: Size) -> List<Case> {
 }
 
 // A method has a range in all of these cases or in none of them.
-fn coverage(ranged: [Case], method: Size) -> Measure {
+fn coverage<T: Scorable>(ranged: [Case<T>], method: Size) -> Measure {
   require every case in ranged { method < case.forecasts.size }
 
   claim identical(result, coverage_over(targets_in(ranged), method))
@@ -270,7 +275,7 @@ fn coverage(ranged: [Case], method: Size) -> Measure {
   mean(hits.sum(), hits.size)
 }
 
-fn range_width(ranged: [Case], method: Size) -> Measure {
+fn range_width<T: Scorable>(ranged: [Case<T>], method: Size) -> Measure {
   require every case in ranged { method < case.forecasts.size }
 
   claim identical(result, width_over(targets_in(ranged), method))
@@ -283,9 +288,9 @@ fn range_width(ranged: [Case], method: Size) -> Measure {
 
 // The claims above are written in terms of this definition, and those in scoring_spec.stet.
 
-spec fn targets_in(cases: [Case]) -> [Target] { cases.map(case => case.target) }
+spec fn targets_in<T: Scorable>(cases: [Case<T>]) -> [T] { cases.map(case => case.target) }
 
-proof fn same_total(values: [F64], targets: [Target], value_on: fn(Target) -> F64) {
+proof fn same_total<T: Scorable>(values: [F64], targets: [T], value_on: fn(T) -> F64) {
   require values.size == targets.size
   require every at, value in values { identical(value, value_on(targets[at])) }
 

@@ -1,6 +1,6 @@
-import ./forecast { Answer }
+import ./forecast { Answer, Forecast }
 import ./samples { figure, morning }
-import ./targets { Outcome }
+import ./targets { Outcome, Target }
 
 fn point(value: F64) -> Answer { :given(Forecast { horizon: 1, value }) }
 
