@@ -48,6 +48,7 @@ pub type BenchError = bench.BenchError
 
 pub type Report = report.Report
 pub type Comparison = scoring.Comparison
+pub type SpanComparison = scoring.Comparison<Span>
 pub type Score = scoring.Score
 
 // The baselines, for a forecaster that builds on one or falls back on it.

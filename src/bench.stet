@@ -185,7 +185,7 @@ pub fn Bench.run<E>(edit self, take name: Text, forecaster: fn(Request) -> List<
 pub fn Bench.report(self) -> Report {
   claim is_report_on(result, @targets, @plan.horizons, @methods, @baseline_count)
 
-  report_on(@targets, @plan.horizons, @methods, @baseline_count)
+  report_on(@targets, @totals, @plan, @methods, @baseline_count)
 }
 
 // Compares them on one series. Returns none if no series has that name.
@@ -207,7 +207,8 @@ pub fn Bench.report_for(self, series: Str) -> Report? {
   index = try @series_by_name.get(series)
   targets = @targets.chunk(index, @plan.origins.size * @plan.horizons.size)
   proof chunk_is_series(@targets, @series.size, @plan, index)
-  report_on(targets, @plan.horizons, @methods, @baseline_count)
+  totals = @totals.chunk(index, @plan.origins.size * @plan.spans.size)
+  report_on(targets, totals, @plan, @methods, @baseline_count)
 }
 
 // Returns each series' answers, in its targets' order and in its totals'. All the series move

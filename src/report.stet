@@ -2,21 +2,43 @@
 import unicode
 import ./forecast { Horizon }
 import ./measure { Measure }
+import ./plan { Plan }
 import ./scoring { Comparison, Score, compare }
 import ./scoring_spec { is_comparison_of }
+import ./span { Span }
 import ./targets { Target }
+import ./totals { Total }
 
-// There's a comparison for each horizon, nearest first.
-pub data Report { baselines: List<Text>, comparisons: List<Comparison> }
+pub data Report {
+  baselines: List<Text>,
+  comparisons: List<Comparison>,                  // One for each listed horizon, nearest first.
+  span_comparisons: List<Comparison<Span>> = [],  // In order of first horizon and then of last.
+}
 
 // The first `baselines` of the methods are the baselines.
 internal fn report_on(
   targets: [Target],
-  horizons: [Horizon],
+  totals: [Total],
+  plan: Plan,
   methods: [Text],
   baselines: Size,
 ) -> Report {
-  claim is_report_on(result, targets, horizons, methods, baselines)
+  claim is_report_on(result, targets, plan.horizons, methods, baselines)
+
+  Report {
+    baselines: copy methods[..baselines],
+    comparisons: compare_horizons(targets, plan.horizons, methods, baselines),
+    span_comparisons: compare_spans(totals, plan.spans, methods, baselines),
+  }
+}
+
+fn compare_horizons(
+  targets: [Target],
+  horizons: [Horizon],
+  methods: [Text],
+  baselines: Size,
+) -> List<Comparison> {
+  claim are_horizons_compared(result, targets, horizons, methods, baselines)
 
   var groups = Map<Horizon, List<read Target>>()
   for horizon in horizons { groups[horizon] = [] }
@@ -28,10 +50,19 @@ internal fn report_on(
     groups[target.horizon].push(target)
   }
 
-  Report {
-    baselines: copy methods[..baselines],
-    comparisons: horizons.map(horizon => compare(horizon, methods, baselines, groups[horizon])),
-  }
+  horizons.map(horizon => compare(horizon, methods, baselines, groups[horizon]))
+}
+
+fn compare_spans(
+  totals: [Total],
+  spans: [Span],
+  methods: [Text],
+  baselines: Size,
+) -> List<Comparison<Span>> {
+  var groups = Map<Span, List<read Total>>()
+  for span in spans { groups[span] = [] }
+  for total in totals { groups[total.span].push(total) }
+  spans.map(span => compare(span, methods, baselines, groups[span]))
 }
 
 // Returns none if the trial had no such method or horizon.
@@ -54,22 +85,39 @@ pub fn Report.score(self, method: Str, horizon: Horizon) -> read Score? {
   comparison.scores.first_where(score => score.method == method)
 }
 
+// Returns none if the trial had no such method or span.
+pub fn Report.total_score(self, method: Str, span: Span) -> read Score? {
+  from self
+
+  comparison = try @span_comparisons.first_where(comparison => comparison.horizon == span)
+  comparison.scores.first_where(score => score.method == method)
+}
+
 pub Report is Shown {
   fn text(self) -> Text {
-    @comparisons
-      .map(comparison => heading(comparison) + score_table(comparison, @baselines))
-      .join("\n")
+    var tables = List<Text>()
+    for comparison in @comparisons {
+      title = "Horizon {comparison.horizon}"
+      tables.push(heading(title, comparison) + score_table(comparison.scores, @baselines))
+    }
+
+    for comparison in @span_comparisons {
+      title = "Total of horizons {comparison.horizon.first} to {comparison.horizon.last}"
+      tables.push(heading(title, comparison) + score_table(comparison.scores, @baselines))
+    }
+
+    tables.join("\n")
   }
 }
 
-fn heading(comparison: Comparison) -> Text {
+fn heading<Ahead>(title: Str, comparison: Comparison<Ahead>) -> Text {
   left_out = [
     (comparison.incomplete, "lacking a forecast"),
     (comparison.no_truth, "with no truth"),
     (comparison.already_known, "already known"),
   ].filter_map(((count, reason)) => if count > 0 { "{count.with_commas()} {reason}" } else { none })
 
-  var text = "Horizon {comparison.horizon}: compared on {comparison.compared.with_commas()} of "
+  var text = "{title}: compared on {comparison.compared.with_commas()} of "
   text.add(comparison.targets.with_noun("target", "targets"))
   if not left_out.is_empty() { text.add(" ({left_out.join(", ")})") }
   if comparison.unscaled > 0 {
@@ -83,12 +131,12 @@ fn heading(comparison: Comparison) -> Text {
   text + "\n"
 }
 
-fn score_table(comparison: Comparison, baselines: [Text]) -> Text {
+fn score_table(scores: [Score], baselines: [Text]) -> Text {
   var titles: List<Text> = ["method", "missing", "invalid", "bias", "error", "scaled"]
   for baseline in baselines { titles.push("vs {baseline}") }
   titles += ["no range", "coverage", "width"]
   alignments = [unicode.Align.left] + List.filled(titles.size - 1, unicode.Align.right)
-  unicode.format_table([titles] + comparison.scores.map(score_row), alignments)
+  unicode.format_table([titles] + scores.map(score_row), alignments)
 }
 
 fn score_row(score: Score) -> List<Text> {
@@ -144,11 +192,20 @@ internal spec fn is_report_on(
 
   0 <= baselines <= methods.size
     and report.baselines == methods[..baselines]
-    and report.comparisons.size == horizons.size
-    and every at, comparison in report.comparisons {
-      comparison.horizon == horizons[at]
-        and is_comparison_of(comparison, methods, baselines, at_horizon(targets, horizons[at]))
-    }
+    and are_horizons_compared(report.comparisons, targets, horizons, methods, baselines)
+}
+
+spec fn are_horizons_compared(
+  comparisons: [Comparison],
+  targets: [Target],
+  horizons: [Horizon],
+  methods: [Text],
+  baselines: Int,
+) -> Bool {
+  comparisons.size == horizons.size and every at, comparison in comparisons {
+    comparison.horizon == horizons[at]
+      and is_comparison_of(comparison, methods, baselines, at_horizon(targets, horizons[at]))
+  }
 }
 
 spec fn at_horizon(targets: [Target], horizon: Int) -> [Target] {

@@ -240,7 +240,7 @@ test "each field is printed under its own title" {
     range_width: :value(7.0),
   }
 
-  comparison = Comparison {
+  comparison = Comparison<Horizon> {
     horizon: 9,
     targets: 100,
     already_known: 10,
@@ -262,7 +262,7 @@ test "each field is printed under its own title" {
 
 test "every count has its commas, and the horizon has none" {
   plain = trial().report().comparisons[0]
-  comparison = Comparison {
+  comparison = Comparison<Horizon> {
     horizon: 8760,
     targets: 1_010_000,
     already_known: 1000,

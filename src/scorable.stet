@@ -2,6 +2,7 @@
 import ./forecast { Answer, Estimate }
 import ./measure { Measure }
 import ./targets { Outcome, Target }
+import ./totals { Total }
 
 internal trait Scorable: Copy + Owned {
   outcome(self) -> Outcome<F64> uses nothing
@@ -59,5 +60,31 @@ Target is Scorable {
     }
 
     answer
+  }
+}
+
+Total is Scorable {
+  fn outcome(self) -> Outcome<F64> {
+    claim identical(result, @outcome)
+
+    @outcome
+  }
+
+  fn scale(self) -> Measure {
+    claim identical(result, @scale)
+
+    @scale
+  }
+
+  fn method_count(self) -> Size {
+    claim result == @answers.size
+
+    @answers.size
+  }
+
+  fn answer(self, method: Int) -> Answer<Estimate>? {
+    claim identical(result, @answers.get(method))
+
+    @answers.get(method)
   }
 }

@@ -1,4 +1,4 @@
-// Compares the methods at one horizon.
+// Compares the methods at one horizon, or on the totals of one span. Here those count as targets.
 import ./forecast { Estimate, Horizon, Range }
 import ./measure { Measure, mean, ratio }
 import ./scorable { Scorable }
@@ -11,8 +11,8 @@ import ./scoring_spec {
 
 // Each target is counted in exactly one of `already_known`, `no_truth`, `incomplete` and
 // `compared`.
-pub data Comparison {
-  horizon: Horizon,
+pub data Comparison<Ahead = Horizon> {
+  horizon: Ahead,  // A Horizon, or the Span of the totals.
   targets: Int,
   already_known: Int,
   no_truth: Int,
@@ -112,16 +112,17 @@ fn Case.range(self, method: Size) -> Range {
 }
 
 // The first `baselines` of the methods are the baselines.
-internal fn compare<T: Scorable>(
-  horizon: Horizon,
+internal fn compare<Ahead: Plain, T: Scorable>(
+  horizon: Ahead,
   methods: [Text],
   baselines: Size,
   targets: [read T],
-) -> Comparison {
+) -> Comparison<Ahead> {
   require baselines <= methods.size
   require every target in targets { target.method_count() == methods.size }
 
-  claim result.horizon == horizon and is_comparison_of<T>(result, methods, baselines, targets)
+  claim identical(result.horizon, horizon)
+    and is_comparison_of<Ahead, T>(result, methods, baselines, targets)
 
   // Every target is accounted for.
   claim targets.size == result.already_known + result.no_truth + result.incomplete + result.compared

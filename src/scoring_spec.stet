@@ -6,8 +6,8 @@ import ./scorable { Scorable }
 import ./scoring { Comparison, Score }
 
 // The first `baselines` of the methods are the baselines.
-internal spec fn is_comparison_of<T: Scorable>(
-  comparison: Comparison,
+internal spec fn is_comparison_of<Ahead, T: Scorable>(
+  comparison: Comparison<Ahead>,
   methods: [Text],
   baselines: Int,
   targets: [T],
@@ -36,7 +36,7 @@ internal spec fn is_comparable<T: Scorable>(target: T) -> Bool {
     and every method in 0..target.method_count() { target.answer(method) is some(:given(_)) }
 }
 
-spec fn has_right_counts<T: Scorable>(comparison: Comparison, targets: [T]) -> Bool {
+spec fn has_right_counts<Ahead, T: Scorable>(comparison: Comparison<Ahead>, targets: [T]) -> Bool {
   comparison.targets == targets.size
     and comparison.already_known == targets.count(target => target.outcome() is :already_known)
     and comparison.no_truth == targets.count(target => target.outcome() is :no_truth)

@@ -1,0 +1,166 @@
+// Whole trials with spans, as a user would write them.
+import backtest {
+  Bench, Estimate, Figure, Forecast, Origin, Plan, Report, Request, Score, Series, Span,
+}
+
+fn day(number: Int) -> Moment { Moment.epoch() + 24h * number }
+
+// Each period's figure is published on the next day.
+fn daily(values: [F64]) -> List<Figure> {
+  List.filled_by(values.size, period => {
+    Figure { period, published: day(period + 1), value: values[period] }
+  })
+}
+
+fn sales(values: [F64]) -> List<Series> { [Series("sales", daily(values))] }
+
+// Returns the origins on the days that these periods' figures are due.
+fn after(periods: [Int]) -> List<Origin> {
+  periods.map(period => Origin { at: day(period + 1), period })
+}
+
+fn flat(request: Request, value: F64) -> List<Forecast> {
+  request.horizons.map(horizon => Forecast { horizon, value })
+}
+
+fn headings(report: Report) -> List<Text> {
+  "{report}".lines().filter(line => line.contains(": compared on ")).map(line => Text(line))
+}
+
+test "the method that's best on single days may be worse on their total" {
+  plan = Plan { origins: after([2, 5]), horizons: [1], spans: [Span(1, 3)] }
+  var bench = Bench(sales([0.0, 0.0, 6.0, 0.0, 0.0, 6.0, 0.0, 0.0, 6.0]), plan)
+  bench.run("zero", request => {
+    expect request.horizons == [1, 2, 3]
+    flat(request, 0.0)
+  })
+
+  bench.run("two", request => flat(request, 2.0))
+
+  expect bench.totals.map(total => total.scale) == [:value(9.0), :value(10.8)]
+  expect "{bench.report()}" == """
+    Horizon 1: compared on 2 of 2 targets
+    method      missing  invalid  bias  error  scaled  vs last value  no range   coverage      width
+    last value        0        0  6.00   6.00    1.83           1.00         2  undefined  undefined
+    zero              0        0  0.00   0.00    0.00           0.00         2  undefined  undefined
+    two               0        0  2.00   2.00    0.61           0.33         2  undefined  undefined
+
+    Total of horizons 1 to 3: compared on 2 of 2 targets
+    method      missing  invalid   bias  error  scaled  vs last value  no range   coverage      width
+    last value        0        0  12.00  12.00    1.22           1.00         2  undefined  undefined
+    zero              0        0  -6.00   6.00    0.61           0.50         2  undefined  undefined
+    two               0        0   0.00   0.00    0.00           0.00         2  undefined  undefined
+
+    """
+}
+
+test "a total is scored against the revisions that the plan asks for" {
+  figures = daily([10.0, 20.0, 30.0, 40.0]) + [
+    Figure { period: 2, published: day(10), value: 35.0 },
+    Figure { period: 3, published: day(20), value: 50.0 },
+  ]
+
+  latest = Plan { origins: after([1]), spans: [Span(1, 2)] }
+  (plan, bias) = each(
+    (latest, -45.0),
+    (Plan { ..latest, truth: :first_release }, -30.0),
+    (Plan { ..latest, truth: :as_of(day(15)) }, -35.0),
+  )
+
+  report = Bench([Series("sales", figures)], plan).report()
+  expect report.total_score("last value", Span(1, 2))?.bias == :value(bias)
+}
+
+test "the heading counts the totals that can't be scored" {
+  figures = daily([10.0; 8]).filter(figure => figure.period is not 3 | 4)
+    + [Figure { period: 3, published: day(2), value: 10.0 }]
+  plan = Plan { origins: after([0, 1, 2, 3, 5, 6]), spans: [Span(1, 2)] }
+  expect headings(Bench([Series("sales", figures)], plan).report()) == [
+    "Total of horizons 1 to 2: compared on 2 of 6 targets"
+      + " (2 with no truth, 2 already known), 2 without a scale",
+  ]
+}
+
+test "each baseline's total is the sum of its forecasts" {
+  span = Span(1, 3)
+  plan = Plan { origins: after([3]), spans: [span], season: 2 }
+  bench = Bench(sales([10.0, 20.0, 12.0, 24.0, 14.0, 26.0, 18.0]), plan)
+
+  [total] = bench.totals else panic("there's one total")
+  expect total.outcome == :truth(58.0) and total.scale == :value(9.0)
+  expect total.answers == [:given(Estimate { value: 72.0 }), :given(Estimate { value: 48.0 })]
+  expect "{bench.report()}".lines()[2..4].map(line => line.words().list()[6]) == ["1.56", "1.11"]
+}
+
+test "spans are printed once each, in order of first horizon and then of last" {
+  plan = Plan { origins: after([1]), spans: [Span(8, 14), Span(1, 14), Span(1, 7), Span(1, 7)] }
+  var bench = Bench(sales(List.filled_by(16, period => F64(period))), plan)
+  bench.run("flat", request => {
+    expect request.horizons == [1, 2, 3, 4, 5, 6, 7, 8, 9, 10, 11, 12, 13, 14]
+    flat(request, 1.0)
+  })
+
+  expect headings(bench.report()) == [
+    "Total of horizons 1 to 7: compared on 1 of 1 target",
+    "Total of horizons 1 to 14: compared on 1 of 1 target",
+    "Total of horizons 8 to 14: compared on 1 of 1 target",
+  ]
+}
+
+test "the longest span is scored, and its horizons have no commas" {
+  plan = Plan { origins: after([1]), spans: [Span(1, 10_000)] }
+  report = Bench(sales(List.filled_by(10_002, period => F64(period))), plan).report()
+  expect headings(report) == ["Total of horizons 1 to 10000: compared on 1 of 1 target"]
+  expect report.total_score("last value", Span(1, 10_000))?.bias == :value(-50_005_000.0)
+}
+
+test "perfect forecasts have an error of exactly 0" {
+  var bench =
+    Bench(sales([5.0, 7.0, 0.1, 0.2, 0.3]), Plan { origins: after([1]), spans: [Span(1, 3)] })
+  bench.run("perfect", _ => [
+    Forecast { horizon: 3, value: 0.3 },
+    Forecast { horizon: 2, value: 0.2 },
+    Forecast { horizon: 1, value: 0.1 },
+  ])
+
+  expect bench.report().total_score("perfect", Span(1, 3))?.absolute_error == :value(0.0)
+}
+
+test "a total whose truth overflows is still compared" {
+  plan = Plan { origins: after([1]), spans: [Span(1, 3)] }
+  report = Bench(sales([5.0, 7.0, 1e308, 1e308, 1e308]), plan).report()
+  expect headings(report) == ["Total of horizons 1 to 3: compared on 1 of 1 target"]
+  expect report.total_score("last value", Span(1, 3))
+    is some(Score { bias: :overflowed, absolute_error: :overflowed, scaled_error: :overflowed, .. })
+}
+
+test "a sum of forecasts that overflows spoils only its own method's scores" {
+  var bench = Bench(sales([5.0, 7.0, 8.0, 9.0]), Plan { origins: after([1]), spans: [Span(1, 2)] })
+  bench.run("huge", request => flat(request, 1e308))
+
+  report = bench.report()
+  expect report.total_score("last value", Span(1, 2))?.bias == :value(-3.0)
+  expect report.total_score("huge", Span(1, 2)) is some(Score {
+    invalid: 0,
+    bias: :overflowed,
+    absolute_error: :overflowed,
+    scaled_error: :overflowed,
+    ..,
+  })
+}
+
+test "a report on one series has just its totals" {
+  series = [Series("a", daily([1.0, 2.0, 3.0, 4.0])), Series("b", daily([1.0, 2.0, 1.0, 0.0]))]
+  bench = Bench(series, Plan { origins: after([1]), spans: [Span(1, 2)] })
+  expect bench.report_for("a")?.total_score("last value", Span(1, 2))?.bias == :value(-3.0)
+  expect bench.report_for("b")?.total_score("last value", Span(1, 2))?.bias == :value(3.0)
+  expect bench.report().total_score("last value", Span(1, 2))?.bias == :value(0.0)
+}
+
+test "a score is only found for a span or a horizon that the plan lists" {
+  report =
+    Bench(sales([1.0, 2.0, 3.0, 4.0]), Plan { origins: after([0]), spans: [Span(1, 3)] }).report()
+  expect report.total_score("oracle", Span(1, 3)) is none
+  expect report.total_score("last value", each(Span(1, 2), Span(2, 3))) is none
+  expect report.score("last value", each(1, 2, 3)) is none
+}
