@@ -28,6 +28,8 @@ pub type SpanError = span.SpanError
 pub type Origin = forecast.Origin
 pub type Request = forecast.Request
 pub type Forecast = forecast.Forecast
+pub type TotalForecast = forecast.TotalForecast
+pub type Reply = forecast.Reply
 pub type Range = forecast.Range
 pub type Answer = forecast.Answer
 pub type Estimate = forecast.Estimate

@@ -1,7 +1,7 @@
 // Runs forecasters over one set of targets, and collects their answers.
 import ./baselines { last_season, last_value }
 import ./forecast {
-  Answer, Estimate, Forecast, Horizon, Origin, Request, answers_for, is_answer_to,
+  Answer, Estimate, Forecast, Horizon, Origin, Reply, Request, answers_for, is_answer_to,
 }
 import ./plan { Plan, are_asked_by, asks_the_same, is_in_order, is_in_time_order }
 import ./report { Report, is_report_on, report_on }
@@ -113,10 +113,60 @@ fn check_periods(plan: Plan) {
 }
 
 // Calls the forecaster once for each starting point and series, and records its answers. A horizon
-// that it leaves out is missing, and one that wasn't asked for is ignored. If it fails, so does
-// this call, and nothing is recorded.
+// that it leaves out is missing, and one that wasn't asked for is ignored. Its total for a span is
+// the sum of its forecasts. If it fails, so does this call, and nothing is recorded.
 pub fn Bench.run<E>(edit self, take name: Text, forecaster: fn(Request) -> List<Forecast> fails E)
     fails BenchError | E {
+  claim if fails { identical(self, old self) }
+  claim fails == ((old @methods).has(old name) or ask failed _)
+
+  // The forecaster gets just what had been published, and is asked about every horizon and span.
+  claim before ask(request, _) {
+    are_asked_by(request.horizons, old @plan)
+      and request.spans == old @plan.spans
+      and any one in old @series {
+        one.name == request.series
+          and is_known_at(request.history.figures, one.figures, request.origin.at)
+      }
+  }
+
+  // Nor can it remember the future from an earlier call.
+  claim before ask(request, _) {
+    every ask(earlier, _) returned _ { earlier.origin.at <= request.origin.at }
+  }
+
+  // Nor does it get a second try.
+  claim if succeeds { ask.calls.size == @plan.origins.size * @series.size }
+
+  // It adds one method and its answers, and changes nothing else.
+  claim if succeeds {
+    identical(self, Bench { ..old self, methods: @methods, targets: @targets, totals: @totals })
+      and @methods == old @methods + [old name]
+      and @targets.size == old @targets.size
+      and every at, target in @targets { has_one_more_answer(target, (old @targets)[at]) }
+  }
+
+  // Each answer is filed under the target that it was for.
+  claim if succeeds {
+    every target in @targets {
+      was_answered(
+        target.answers[@methods.size - 1],
+        @series[target.series],
+        target.origin,
+        target.horizon,
+      )
+    }
+  }
+
+  @run_with_totals(name, request => Reply { forecasts: forecaster(request) })
+}
+
+// Does the same for a forecaster that may give its own totals for spans.
+pub fn Bench.run_with_totals<E>(
+  edit self,
+  take name: Text,
+  forecaster: fn(Request) -> Reply fails E,
+) fails BenchError | E {
   claim if fails { identical(self, old self) }
   claim fails == ((old @methods).has(old name) or ask failed _)
 
@@ -217,7 +267,7 @@ pub fn Bench.report_for(self, series: Str) -> Report? {
 fn collect_answers<E>(
   series: [Series],
   plan: Plan,
-  forecaster: fn(Request) -> List<Forecast> fails E,
+  forecaster: fn(Request) -> Reply fails E,
 ) -> (List<List<Answer>>, List<List<Answer<Estimate>>>) fails E {
   proved require is_in_order(plan)
 
@@ -257,12 +307,12 @@ fn collect_answers<E>(
 
       _ = replays[at].advance(origin.at)
       request = Request(one, origin, horizons, plan.spans, replays[at].history, replays[at].slots)
-      forecasts = ask(request, forecaster)
-      fresh = answers_for(plan.horizons, forecasts)
+      reply = ask(request, forecaster)
+      fresh = answers_for(plan.horizons, reply.forecasts)
       prove every nth, answer in fresh { was_answered(answer, one, origin, plan.horizons[nth]) }
       answers[at].append(fresh)
       prove were_answered(answers[at], one, plan)
-      total_answers[at].append(total_answers_for(plan.spans, forecasts))
+      total_answers[at].append(total_answers_for(plan.spans, reply))
     }
   }
 
@@ -270,8 +320,7 @@ fn collect_answers<E>(
 }
 
 // A claim can't name the calls of a closure, so they all go through here.
-fn ask<E>(request: Request, forecaster: fn(Request) -> List<Forecast> fails E) -> List<Forecast>
-    fails E {
+fn ask<E>(request: Request, forecaster: fn(Request) -> Reply fails E) -> Reply fails E {
   forecaster(request)
 }
 
@@ -323,11 +372,11 @@ spec fn has_one_more_answer(target: Target, before: Target) -> Bool {
 
 // Whether the forecaster gave this answer, when it was asked about this series from this origin.
 spec fn was_answered(answer: Answer, series: Series, origin: Origin, horizon: Horizon) -> Bool {
-  any ask(request, _) returned forecasts {
+  any ask(request, _) returned reply {
     request.series == series.name
       and request.origin == origin
       and request.horizons.has(horizon)
-      and is_answer_to(answer, horizon, forecasts)
+      and is_answer_to(answer, horizon, reply.forecasts)
   }
 }
 

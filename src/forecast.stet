@@ -51,6 +51,12 @@ pub fn Range.holds(self, value: F64) -> Bool { @low <= value <= @high }
 
 pub data Forecast { horizon: Horizon, value: F64, range: Range? = none }
 
+// A method's own forecast of a span's total. It takes the place of the sum of its forecasts.
+pub data TotalForecast { span: Span, value: F64, range: Range? = none }
+
+// What a forecaster returns if it gives totals of its own.
+pub data Reply { forecasts: List<Forecast> = [], totals: List<TotalForecast> = [] }
+
 // A predicted value and range, whatever they're for.
 pub data Estimate { value: F64, range: Range? = none }
 
@@ -79,17 +85,17 @@ internal fn by_horizon(forecasts: [Forecast]) -> Map<Horizon, Answer> {
       is_answer_to(answers.get(horizon) else :missing, horizon, forecasts[..done])
     }
 
-    is_valid = is_usable(forecast) and not answers.has(forecast.horizon)
+    is_valid = is_usable(forecast.value, forecast.range) and not answers.has(forecast.horizon)
     answers[forecast.horizon] = if is_valid { :given(forecast) } else { :invalid }
   }
 
   answers
 }
 
-fn is_usable(forecast: Forecast) -> Bool {
-  if not forecast.value.is_finite() { return false }
-  range = forecast.range else return true
-  range.low.is_finite() and range.high.is_finite() and range.low <= range.high
+internal fn is_usable(value: F64, range: Range?) -> Bool {
+  if not value.is_finite() { return false }
+  Range { low, high } = range else return true
+  low.is_finite() and high.is_finite() and low <= high
 }
 
 // The claims above are written in terms of these definitions.
@@ -99,17 +105,19 @@ fn is_usable(forecast: Forecast) -> Bool {
 internal spec fn is_answer_to(answer: Answer, horizon: Int, forecasts: [Forecast]) -> Bool {
   offered = forecasts.filter(forecast => forecast.horizon == horizon)
   match answer {
-    :given(forecast) =>
-      offered.size == 1 and is_sound(offered[0]) and identical(forecast, offered[0])
+    :given(forecast) => offered.size == 1
+      and is_sound(offered[0].value, offered[0].range)
+      and identical(forecast, offered[0])
     :missing => offered.size == 0
-    :invalid => offered.size > 1 or (offered.size == 1 and not is_sound(offered[0]))
+    :invalid =>
+      offered.size > 1 or (offered.size == 1 and not is_sound(offered[0].value, offered[0].range))
   }
 }
 
-spec fn is_sound(forecast: Forecast) -> Bool {
-  forecast.value.is_finite()
-    and if forecast.range is some(range) {
-      -F64.infinity() < range.low <= range.high < F64.infinity()
+internal spec fn is_sound(value: F64, range: Range?) -> Bool {
+  value.is_finite()
+    and if range is some(ends) {
+      -F64.infinity() < ends.low <= ends.high < F64.infinity()
     } else {
       true
     }

@@ -1,13 +1,26 @@
 // Works out a method's answer for each span from what its forecaster returned.
-import ./forecast { Answer, Estimate, Forecast, Horizon, by_horizon }
+import ./forecast { Answer, Estimate, Horizon, Reply, TotalForecast, by_horizon, is_usable }
 import ./span { Span }
 
-internal fn total_answers_for(spans: [Span], forecasts: [Forecast]) -> List<Answer<Estimate>> {
+internal fn total_answers_for(spans: [Span], reply: Reply) -> List<Answer<Estimate>> {
   claim result.size == spans.size
 
   if spans.is_empty() { return [] }
-  parts = by_horizon(forecasts)
-  spans.map(span => sum_over(span, parts))
+  own = by_span(reply.totals)
+  parts = by_horizon(reply.forecasts)
+  spans.map(span => own.get(span) else sum_over(span, parts))
+}
+
+// An invalid total has an entry too, so that the sum doesn't stand in for it.
+fn by_span(totals: [TotalForecast]) -> Map<Span, Answer<Estimate>> {
+  var answers = Map<Span, Answer<Estimate>>()
+  for total in totals {
+    is_valid = is_usable(total.value, total.range) and not answers.has(total.span)
+    estimate = Estimate { value: total.value, range: total.range }
+    answers[total.span] = if is_valid { :given(estimate) } else { :invalid }
+  }
+
+  answers
 }
 
 // The sum has no range, since ranges don't add up. It's added up in the same order as the truth.

@@ -1,6 +1,7 @@
 // Whole trials with spans, as a user would write them.
 import backtest {
-  Bench, Estimate, Figure, Forecast, Origin, Plan, Report, Request, Score, Series, Span,
+  Bench, Estimate, Figure, Forecast, Origin, Plan, Range, Reply, Report, Request, Score, Series,
+  Span, TotalForecast,
 }
 
 fn day(number: Int) -> Moment { Moment.epoch() + 24h * number }
@@ -81,6 +82,58 @@ test "the heading counts the totals that can't be scored" {
   ]
 }
 
+test "part of a span never passes for the whole, nor a sum for an invalid total" {
+  span = Span(1, 2)
+  plan = Plan { origins: after([1, 2, 3, 4]), spans: [span] }
+  var bench = Bench(sales([1.0, 2.0, 3.0, 4.0, 5.0, 6.0, 7.0, 8.0]), plan)
+  backward = TotalForecast { span, value: 12.0, range: Range { low: 14.0, high: 10.0 } }
+  bench.run_with_totals("patchy", request => match request.origin.period {
+    1 => Reply { forecasts: [Forecast { horizon: 1, value: 6.0 }] }
+    2 => Reply { forecasts: [Forecast { horizon: 2, value: F64.nan() }] }
+    3 => Reply { forecasts: flat(request, 6.0), totals: [backward] }
+    else => Reply { forecasts: flat(request, 6.0) }
+  })
+
+  report = bench.report()
+  expect headings(report)
+    == ["Total of horizons 1 to 2: compared on 1 of 4 targets (3 lacking a forecast)"]
+  expect report.total_score("patchy", span) is some(Score { missing: 1, invalid: 2, .. })
+  expect report.total_score("patchy", span)?.bias == :value(-1.0)
+}
+
+test "only a method's own total has a range, and it's no forecast for a single horizon" {
+  span = Span(1, 2)
+  plan = Plan { origins: after([1, 2]), horizons: [2], spans: [span] }
+  var bench = Bench(sales([10.0, 14.0, 12.0, 18.0, 16.0]), plan)
+  bench.run("daily", request => request.horizons.map(horizon => {
+    Forecast { horizon, value: 15.0, range: Range { low: 10.0, high: 20.0 } }
+  }))
+
+  bench.run_with_totals("direct", _ => Reply {
+    totals: [TotalForecast { span, value: 31.0, range: Range { low: 28.0, high: 33.0 } }],
+  })
+
+  bench.run_with_totals("both", request => Reply {
+    forecasts: flat(request, 15.0),
+    totals: [TotalForecast { span, value: 36.0, range: Range { low: 30.0, high: 40.0 } }],
+  })
+
+  report = bench.report()
+  expect headings(report) == [
+    "Horizon 2: compared on 0 of 2 targets (2 lacking a forecast)",
+    "Total of horizons 1 to 2: compared on 2 of 2 targets, ranges on 2",
+  ]
+
+  expect report.score("direct", 2)?.missing == 2
+  expect "{report}".lines()[8..] == [
+    "method      missing  invalid   bias  error  scaled  vs last value  no range   coverage      width",
+    "last value        0        0  -6.00   6.00    0.96           1.00         2  undefined  undefined",
+    "daily             0        0  -2.00   2.00    0.33           0.33         2  undefined  undefined",
+    "direct            0        0  -1.00   2.00    0.31           0.33         0      50.0%       5.00",
+    "both              0        0   4.00   4.00    0.54           0.67         0     100.0%      10.00",
+  ]
+}
+
 test "each baseline's total is the sum of its forecasts" {
   span = Span(1, 3)
   plan = Plan { origins: after([3]), spans: [span], season: 2 }
@@ -105,6 +158,18 @@ test "spans are printed once each, in order of first horizon and then of last" {
     "Total of horizons 1 to 14: compared on 1 of 1 target",
     "Total of horizons 8 to 14: compared on 1 of 1 target",
   ]
+}
+
+test "a total for a span that wasn't asked for changes nothing" {
+  plan = Plan { origins: after([1]), spans: [Span(8, 14), Span(1, 14), Span(1, 7)] }
+  var plain = Bench(sales(List.filled_by(16, period => F64(period))), plan), eager = copy plain
+  plain.run("flat", request => flat(request, 1.0))
+  eager.run_with_totals("flat", request => Reply {
+    forecasts: flat(request, 1.0),
+    totals: [TotalForecast { span: Span(2, 7), value: 99.0 }],
+  })
+
+  expect eager.totals == plain.totals and eager.report() == plain.report()
 }
 
 test "the longest span is scored, and its horizons have no commas" {
