@@ -271,6 +271,9 @@ fn coverage<T: Scorable>(ranged: [Case<T>], method: Size) -> Measure {
   claim identical(result, coverage_over(targets_in(ranged), method))
 
   if not ranged.all(case => case.has_range(method)) { return :undefined }
+
+  // Nothing says whether a range held a total whose truth overflowed.
+  if ranged.any(case => not case.truth.is_finite()) { return :overflowed }
   hits = ranged.map(case => case.held(method))
   proof same_total(hits, targets_in(ranged), target => held_on(target, method))
   mean(hits.sum(), hits.size)

@@ -134,6 +134,7 @@ internal spec fn coverage_over<T: Scorable>(ranged: [T], method: Int) -> Measure
   opaque
 
   if any target in ranged { range_on(target, method) is none } { return :undefined }
+  if any target in ranged { not truth_of(target).is_finite() } { return :overflowed }
   average(ranged.sum(target => held_on(target, method)), ranged.size)
 }
 

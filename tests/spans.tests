@@ -199,6 +199,20 @@ test "a total whose truth overflows is still compared" {
     is some(Score { bias: :overflowed, absolute_error: :overflowed, scaled_error: :overflowed, .. })
 }
 
+test "a truth that overflows isn't a miss for a range, and leaves its width alone" {
+  span = Span(1, 3)
+  values = [5.0, 7.0, 1e308, 1e308, -1e308]
+  var bench = Bench(sales(values), Plan { origins: after([1]), spans: [span] })
+  bench.run_with_totals("direct", _ => Reply {
+    totals: [TotalForecast { span, value: 1e308, range: Range { low: 0.0, high: 1.5e308 } }],
+  })
+
+  report = bench.report()
+  expect report.total_score("direct", span)?.coverage == :overflowed
+  expect report.total_score("direct", span)?.range_width == :value(1.5e308)
+  expect report.total_score("last value", span)?.coverage == :undefined
+}
+
 test "a sum of forecasts that overflows spoils only its own method's scores" {
   var bench = Bench(sales([5.0, 7.0, 8.0, 9.0]), Plan { origins: after([1]), spans: [Span(1, 2)] })
   bench.run("huge", request => flat(request, 1e308))
