@@ -1,5 +1,5 @@
 // Runs trials of a realistic size, and checks their reports and how long they take.
-import backtest { Bench, Figure, Forecast, Horizon, Origin, Plan, Series }
+import backtest { Bench, Figure, Forecast, Horizon, Origin, Plan, Series, Span }
 import tasks
 
 // This is six times what the slowest trial should take, to allow for a slow machine.
@@ -74,6 +74,45 @@ fn passes(title: Str, series: [Series], plan: Plan, compared: Int, bias: F64) ->
   true
 }
 
+// Each of 1,000 shops orders every week for a year. Returns how long that trial took.
+fn time_orders(series: [Series], horizons: [Horizon], spans: [Span]) -> Duration {
+  start = Clock.monotonic()
+  origins = List.filled_by(52, week => Origin { at: hour(28 + 7 * week), period: 27 + 7 * week })
+  var bench =
+    Bench(copy series, Plan { origins, horizons: copy horizons, spans: copy spans, season: 7 })
+  bench.run("exact", request => {
+    request.horizons.map(horizon => Forecast { horizon, value: F64(request.period(horizon)) })
+  })
+
+  // The last value is 1 too low, and another 1 for each period ahead.
+  report = bench.report()
+  is_right = report.span_comparisons.all(comparison => comparison.compared == 52_000)
+    and spans.all(span => {
+      shortfall = span.size() * (span.first + span.last + 2) / 2
+      report.total_score("last value", span)?.bias == :value(-F64(shortfall))
+        and report.total_score("exact", span)?.absolute_error == :value(0.0)
+    })
+
+  if not is_right { panic("the report is wrong:\n{report}") }
+  Clock.monotonic() - start
+}
+
+// The limit is on CPU time, so a busy machine can only make it looser.
+fn is_span_as_cheap_as_its_horizons() -> Bool {
+  series = shops(1000, 420)
+  listed = time_orders(series, List.filled_by(28, n => Horizon(n + 1)), [])
+  spanned = tasks.isolated(
+    limits: tasks.Limits { cpu: :total(listed * 2) },
+    () => time_orders(series, [], [Span { first: 1, last: 28 }]),
+  ) catch tasks.StopReport(stop) {
+    Console.print("a span of 28 days: {stop}")
+    return false
+  }
+
+  Console.print("a span of 28 days: {spanned}, against {listed} for its horizons")
+  true
+}
+
 fn main() -> u8 {
   at_once = backfilled(175_200, _ => 175_150)
   by_the_day = backfilled(175_200, period => 175_200 - period / 24 * 24)
@@ -87,6 +126,7 @@ fn main() -> u8 {
     passes("200,000 series", shops(200_000, 4), brief, 1, -2.0),
     passes("a backfill", [at_once], hourly(175_100, 70), 70, -1.0),
     passes("a backfill of a day each day", [by_the_day], hourly(87_650, 87_500), 87_500, -1.0),
+    is_span_as_cheap_as_its_horizons(),
   ]
 
   if results.has(false) { 1 } else { 0 }

@@ -1,6 +1,6 @@
 // A trial's cost should follow from how many figures and targets it has, whatever its shape. This
 // runs every mix of the shapes below at one size, and none may take far longer than a plain one.
-import backtest { Bench, Figure, Horizon, Origin, Plan, Series, last_season }
+import backtest { Bench, Figure, Horizon, Origin, Plan, Series, Span, last_season }
 import tasks
 
 const size = 100_000  // Both the periods and the targets, over all the series.
@@ -15,8 +15,8 @@ type Gaps = no_gaps | empty_slots | abandoned_slots | suspended_slots | long_out
 // When the figures are published. A backfill brings the older half, in 1,000 batches.
 type Timing = prompt | all_at_first | backfill_forward | backfill_backward | far_end_first
 
-// What the targets are spread over.
-type Spread = origins | horizons | series
+// What the targets are spread over. With spans, each horizon starts one of the shortest.
+type Spread = origins | horizons | spans | series
 
 data Shape { gaps: Gaps, timing: Timing, spread: Spread }
 
@@ -47,7 +47,7 @@ fn Timing.hour_of(self, period: Int, length: Int) -> Int {
 
 fn run_trial(shape: Shape) {
   series_count = if shape.spread is :series { size } else { 1 }
-  horizon_count = if shape.spread is :horizons { size / 2 } else { 1 }
+  horizon_count = if shape.spread is :horizons | :spans { size / 2 } else { 1 }
   origin_count = size / series_count / horizon_count
   length = size / series_count
 
@@ -63,10 +63,18 @@ fn run_trial(shape: Shape) {
     Origin { at: hour(start), period: start - 1 }
   })
 
-  plan = Plan { origins, horizons: List.filled_by(horizon_count, n => Horizon(n + 1)), season }
+  horizons = List.filled_by(horizon_count, n => Horizon(n + 1))
+  plan = if shape.spread is :spans {
+    Plan { origins, spans: horizons.map(first => Span { first, last: first + 1 }), season }
+  } else {
+    Plan { origins, horizons, season }
+  }
+
   var bench = Bench(List.filled_by(series_count, n => Series(n.zero_pad(6), figures)), plan)
   bench.run("built on a baseline", request => last_season(request, season))
-  pooled = bench.report().comparisons.sum(comparison => comparison.targets)
+  report = bench.report()
+  pooled = report.comparisons.sum(comparison => comparison.targets)
+    + report.span_comparisons.sum(comparison => comparison.targets)
   reports = bench.series.count(one => bench.report_for(one.name) is not none)
   if pooled != size or reports != series_count { panic("{shape} lost some targets") }
 }
@@ -76,7 +84,9 @@ fn all_shapes() -> List<Shape> {
   var shapes: List<Shape> = [Shape { gaps: :no_gaps, timing: :prompt, spread: :series }]
   for gaps in Gaps.all {
     for timing in Timing.all {
-      for spread in [Spread.origins, :horizons] { shapes.push(Shape { gaps, timing, spread }) }
+      for spread in [Spread.origins, :horizons, :spans] {
+        shapes.push(Shape { gaps, timing, spread })
+      }
     }
   }
 

@@ -1,8 +1,8 @@
 // Compares the package with a slow, plain model, on small and messy trials. The model is written
 // from SPEC.md and NOTES.md, and calls none of the package's functions.
 import backtest {
-  Answer, Bench, Comparison, Figure, Forecast, Horizon, Measure, Origin, Plan, Range, Score, Series,
-  Truth,
+  Answer, Bench, Comparison, Figure, Forecast, Horizon, Measure, Origin, Plan, Range, Reply, Score,
+  Series, Span, SpanComparison, TotalForecast, Truth,
 }
 import random
 
@@ -31,6 +31,11 @@ fn random_log(edit rng: random.Rng) -> List<Figure> {
   log
 }
 
+// They're in the order that a report has them.
+const all_spans: List<Span> = [(0, 1), (1, 2), (1, 3), (1, 4), (2, 3), (2, 4), (6, 7)].map(
+  ((first, last)) => Span { first, last }
+)
+
 fn random_world(seed: u32) -> World {
   var rng = random.new(seed), logs = List<List<Figure>>(), origins = List<Origin>()
   for _ in 0..=rng.below(3) { logs.push(random_log(edit rng)) }
@@ -42,7 +47,10 @@ fn random_world(seed: u32) -> World {
   var horizons: List<Horizon> = [1]
   for _ in 0..rng.below(5) { horizons.push(rng.below(6)) }
   truth = [Truth.latest, :first_release, :as_of(day(rng.below(16)))][rng.below(3)]
-  World { logs, plan: Plan { origins, horizons, season: 1 + rng.below(3), truth } }
+  season = 1 + rng.below(3)
+  var spans = List<Span>()
+  for _ in 0..rng.below(5) { spans.push(all_spans[rng.below(all_spans.size)]) }
+  World { logs, plan: Plan { origins, horizons, spans, season, truth } }
 }
 
 // A method whose answers depend on all that it knows, and are sometimes missing or unusable. It
@@ -69,12 +77,30 @@ fn erratic(known: [Figure], salt: Int) -> List<Forecast> {
   forecasts
 }
 
+// The second method also gives its own totals for half of the spans, with the same kinds of fault.
+fn erratic_totals(known: [Figure], salt: Int) -> List<TotalForecast> {
+  if salt == 0 { return [] }
+  erratic(known, 100)
+    .filter(
+      forecast => forecast.horizon < all_spans.size and (forecast.horizon + known.size) % 2 == 0
+    )
+    .map(forecast => {
+      TotalForecast {
+        span: all_spans[forecast.horizon],
+        value: forecast.value,
+        range: forecast.range,
+      }
+    })
+}
+
 fn run_package(world: World) -> Bench {
   var bench =
     Bench(List.filled_by(world.logs.size, at => Series("{at}", world.logs[at])), world.plan)
-  for salt in 0..2 {
-    bench.run("erratic {salt}", request => erratic(request.history.figures, salt))
-  }
+  bench.run("erratic 0", request => erratic(request.history.figures, 0))
+  bench.run_with_totals("erratic 1", request => Reply {
+    forecasts: erratic(request.history.figures, 1),
+    totals: erratic_totals(request.history.figures, 1),
+  })
 
   bench
 }
@@ -115,6 +141,35 @@ fn judged(forecasts: [Forecast], horizon: Int) -> Answer {
   if is_sound { :given(only) } else { :invalid }
 }
 
+fn summed(parts: [Answer]) -> Answer {
+  if parts.any(part => part is :invalid) { return :invalid }
+  values = parts.filter_map(part => if part is :given(forecast) { forecast.value } else { none })
+  if values.size < parts.size { return :missing }
+  :given(Forecast { horizon: 0, value: values.sum() })
+}
+
+// Returns what a method itself says of the total of these horizons, if anything.
+fn own_total(totals: [TotalForecast], horizons: [Int]) -> Answer? {
+  offered = totals
+    .filter(total => total.span.first == horizons.first() and total.span.last == horizons.last())
+    .map(total => Forecast { horizon: 0, value: total.value, range: total.range })
+  if offered.is_empty() { none } else { judged(offered, 0) }
+}
+
+// Returns each method's answer for one horizon, or for the total of several.
+fn answers_to(known: [Figure], origin: Origin, horizons: [Int], seasons: [Int]) -> List<Answer> {
+  if horizons is [horizon] {
+    return seasons.map(season => repeated(known, origin.period + horizon, season))
+      + [0, 1].map(salt => judged(erratic(known, salt), horizon))
+  }
+
+  parts = horizons.map(horizon => answers_to(known, origin, [horizon], seasons))
+  List.filled_by(seasons.size + 2, method => {
+    own = if method < seasons.size { [] } else { erratic_totals(known, method - seasons.size) }
+    own_total(own, horizons) else summed(parts.map(answers => answers[method]))
+  })
+}
+
 fn divided(above: F64, below: F64) -> Measure {
   if below == 0.0 { return :undefined }
   if (above / below).is_finite() { :value(above / below) } else { :overflowed }
@@ -141,9 +196,8 @@ fn Row.forecast(self, method: Int) -> Forecast {
 
 fn Row.error(self, method: Int) -> F64 { @forecast(method).value - @truth }
 
-fn model(logs: [List<Figure>], plan: Plan, horizon: Int) -> Comparison {
-  require horizon >= 0
-
+// Compares the methods at one horizon, or on the total of several.
+fn model(logs: [List<Figure>], plan: Plan, horizons: [Int]) -> Comparison {
   var origins = plan.origins.sorted_by(origin => (origin.at, origin.period))
   origins.dedup()
   seasons: List<Int> = if plan.season == 1 { [1] } else { [1, plan.season] }
@@ -151,13 +205,16 @@ fn model(logs: [List<Figure>], plan: Plan, horizon: Int) -> Comparison {
   for log in logs {
     for origin in origins {
       known = known_at(log, origin.at)
-      period = origin.period + horizon
-      if known.any(figure => figure.period == period) {
+      periods = horizons.map(horizon => origin.period + horizon)
+      truths = periods.filter_map(period => true_value(log, period, plan.truth))
+      if known.any(figure => periods.has(figure.period)) {
         already_known += 1
-      } else if true_value(log, period, plan.truth) is some(truth) {
-        answers = seasons.map(season => repeated(known, period, season))
-          + [0, 1].map(salt => judged(erratic(known, salt), horizon))
-        rows.push(Row { truth, scale: scale_of(known, plan.season), answers })
+      } else if truths.size == periods.size {
+        rows.push(Row {
+          truth: truths.sum(),
+          scale: scale_of(known, plan.season) * F64(periods.size),
+          answers: answers_to(known, origin, horizons, seasons),
+        })
       } else {
         no_truth += 1
       }
@@ -175,7 +232,7 @@ fn model(logs: [List<Figure>], plan: Plan, horizon: Int) -> Comparison {
   })
 
   Comparison {
-    horizon,
+    horizon: horizons[0],
     targets: logs.size * origins.size,
     already_known,
     no_truth,
@@ -205,6 +262,33 @@ fn model(logs: [List<Figure>], plan: Plan, horizon: Int) -> Comparison {
   }
 }
 
+fn span_model(logs: [List<Figure>], plan: Plan, span: Span) -> SpanComparison {
+  horizons = [0, 1, 2, 3, 4, 5, 6, 7].filter(horizon => span.first <= horizon <= span.last)
+  Comparison {
+    targets,
+    already_known,
+    no_truth,
+    incomplete,
+    compared,
+    unscaled,
+    ranged,
+    scores,
+    ..,
+  } = model(logs, plan, horizons)
+
+  SpanComparison {
+    horizon: span,
+    targets,
+    already_known,
+    no_truth,
+    incomplete,
+    compared,
+    unscaled,
+    ranged,
+    scores,
+  }
+}
+
 fn relative(rows: [Row], method: Int, baseline: Int) -> Measure {
   :value(own) = average(rows.map(row => row.error(method).abs())) else return :undefined
   :value(base) = average(rows.map(row => row.error(baseline).abs())) else return :undefined
@@ -216,10 +300,34 @@ test "every count and measure agrees with the model" (seed: u32) {
   bench = run_package(world)
   horizons = [0, 1, 2, 3, 4, 5].filter(horizon => world.plan.horizons.has(horizon))
   expect bench.report().comparisons
-    == horizons.map(horizon => model(world.logs, world.plan, horizon))
+    == horizons.map(horizon => model(world.logs, world.plan, [horizon]))
   for at, log in world.logs {
     expect bench.report_for("{at}")?.comparisons
-      == horizons.map(horizon => model([log], world.plan, horizon))
+      == horizons.map(horizon => model([log], world.plan, [horizon]))
+  }
+}
+
+test "every count and measure of a span agrees with the model" (seed: u32) {
+  world = random_world(seed)
+  bench = run_package(world)
+  spans = all_spans.filter(span => world.plan.spans.has(span))
+  expect bench.report().span_comparisons
+    == spans.map(span => span_model(world.logs, world.plan, span))
+  for at, log in world.logs {
+    expect bench.report_for("{at}")?.span_comparisons
+      == spans.map(span => span_model([log], world.plan, span))
+  }
+}
+
+test "adding a span changes no other span's or horizon's scores" (seed: u32) {
+  world = random_world(seed)
+  report = run_package(world).report()
+  for added in world.plan.spans {
+    plan = Plan { ..world.plan, spans: world.plan.spans.filter(span => span != added) }
+    before = run_package(World { ..world, plan }).report()
+    expect before.comparisons == report.comparisons
+    expect before.span_comparisons
+      == report.span_comparisons.filter(comparison => comparison.horizon != added)
   }
 }
 
@@ -228,7 +336,8 @@ fn told_by(moment: Moment, logs: [List<Figure>], plan: Plan) -> List<Text> {
   var bench = Bench(List.filled_by(logs.size, at => Series("{at}", logs[at])), plan)
   var told = List<Text>(), needed = 0
   bench.run("spy", request => {
-    told.push("{request.series} {request.origin} {request.horizons} {request.history.figures}")
+    asked = "{request.series} {request.origin} {request.horizons} {request.spans}"
+    told.push("{asked} {request.history.figures}")
     if request.origin.at <= moment { needed = told.size }
     []
   })
@@ -259,4 +368,20 @@ test "the random trials often have targets with a scale beside ones without" {
     .filled_by(100, seed => run_package(random_world(u32(seed))).report())
     .flat_map(report => report.comparisons)
   expect comparisons.count(comparison => 0 < comparison.unscaled < comparison.compared) >= 10
+}
+
+test "the random trials often have totals of every kind" {
+  comparisons = List
+    .filled_by(200, seed => run_package(random_world(u32(seed))).report())
+    .flat_map(report => report.span_comparisons)
+  expect comparisons.count(comparison => comparison.already_known > 0) >= 25
+  expect comparisons.count(comparison => comparison.no_truth > 0) >= 25
+  expect comparisons.count(comparison => 0 < comparison.unscaled < comparison.compared) >= 10
+
+  scores = comparisons.filter_map(comparison => copy comparison.scores.last())
+  expect scores.count(score => score.scaled_error is :value(_)) >= 25
+  expect scores.count(score => score.coverage is :value(_)) >= 25
+  expect scores.count(score => score.without_range > 0) >= 25
+  expect scores.count(score => score.missing > 0) >= 10
+  expect scores.count(score => score.invalid > 0) >= 10
 }
