@@ -33,8 +33,20 @@ internal fn Plan.asked_horizons(self) -> List<Horizon> {
   claim are_asked_by(result, self)
 
   var asked = Set.of(@horizons)
-  for span in @spans {
-    for horizon in span.first..=span.last { asked.add(horizon) }
+  for done, span in @spans {
+    invariant every horizon: Horizon {
+      asked.has(horizon) == is_asked(horizon, @horizons, @spans[..done])
+    }
+
+    for place in 0..span.size() {
+      invariant every horizon: Horizon {
+        asked.has(horizon)
+          == (is_asked(horizon, @horizons, @spans[..done])
+            or span.first <= horizon < span.first + place)
+      }
+
+      asked.add(span.first + place)
+    }
   }
 
   asked.keys().sorted()
@@ -81,7 +93,10 @@ internal spec fn asks_the_same(plan: Plan, other: Plan) -> Bool {
 // They're just the horizons that the plan lists or a span covers, once each and in ascending order.
 internal spec fn are_asked_by(horizons: [Horizon], plan: Plan) -> Bool {
   is_ascending(horizons) and every horizon: Horizon {
-    horizons.has(horizon)
-      == (plan.horizons.has(horizon) or any span in plan.spans { span.covers(horizon) })
+    horizons.has(horizon) == is_asked(horizon, plan.horizons, plan.spans)
   }
+}
+
+spec fn is_asked(horizon: Horizon, listed: [Horizon], spans: [Span]) -> Bool {
+  listed.has(horizon) or any span in spans { span.covers(horizon) }
 }

@@ -1,4 +1,4 @@
-import ./forecast { Forecast, Range }
+import ./forecast { Range }
 
 fn points(take pairs: List<(Horizon, F64)>) -> List<Forecast> {
   pairs.map(((horizon, value)) => Forecast { horizon, value })

@@ -5,7 +5,7 @@ import ./measure { Measure }
 import ./plan { Plan, Truth, is_in_time_order }
 import ./scale { Scale, has_pair }
 import ./series { Replay, Series, is_known_at }
-import ./totals { Total, total_outcome }
+import ./totals { Total, is_total_at, is_total_settled, same_outcome, total_outcome }
 
 // Only a target with a `truth` can be scored. One is `already_known` if its period had any figure
 // at the starting point. Keeping those that were revised later would pick targets by how they
@@ -38,6 +38,11 @@ internal fn targets_of(series: Series, index: Size, plan: Plan) -> Settled {
   claim every target in result.targets { has_right_outcome(target, series.figures, plan.truth) }
   claim every target in result.targets { is_scaled_when_known(target, series.figures, plan.season) }
 
+  claim result.totals.size == plan.origins.size * plan.spans.size
+  claim every total in result.totals { total.series == index and total.answers.is_empty() }
+  claim every place, total in result.totals { is_total_at(total, place, plan) }
+  claim every total in result.totals { is_total_settled(total, series.figures, plan) }
+
   truths = truths_of(series, plan.truth)
   var replay = Replay(series), scale = Scale(plan.season)
   var targets = List<Target>(), totals = List<Total>()
@@ -47,6 +52,7 @@ internal fn targets_of(series: Series, index: Size, plan: Plan) -> Settled {
     }
 
     invariant targets.size == done * plan.horizons.size
+    invariant totals.size == done * plan.spans.size
     invariant scale.season == plan.season
     invariant every period: Int {
       scale.values.has(period) == has_period(replay.history.figures, period)
@@ -62,6 +68,9 @@ internal fn targets_of(series: Series, index: Size, plan: Plan) -> Settled {
 
     for span in plan.spans {
       outcome = total_outcome(origin, span, replay.history, truths)
+      proof same_outcome(
+        outcome, origin, span, replay.history.figures, truths.figures, series.figures, plan.truth,
+      )
       totals.push(Total { series: index, origin, span, outcome, scale: measure.times(span.size()) })
     }
   }
@@ -136,7 +145,7 @@ internal spec fn is_scaled_when_known(target: Target, log: [Figure], season: Int
   (target.scale is not :undefined) == had_pair(log, target.origin.at, season)
 }
 
-spec fn had_pair(log: [Figure], moment: Moment, season: Int) -> Bool {
+internal spec fn had_pair(log: [Figure], moment: Moment, season: Int) -> Bool {
   opaque
 
   any later in log {
@@ -146,12 +155,12 @@ spec fn had_pair(log: [Figure], moment: Moment, season: Int) -> Bool {
   }
 }
 
-spec fn is_eligible(figure: Figure, truth: Truth) -> Bool {
+internal spec fn is_eligible(figure: Figure, truth: Truth) -> Bool {
   if truth is :as_of(moment) { figure.published <= moment } else { true }
 }
 
 // Whether this is the revision of its period that the plan asks for.
-spec fn is_truth(figure: Figure, log: [Figure], truth: Truth) -> Bool {
+internal spec fn is_truth(figure: Figure, log: [Figure], truth: Truth) -> Bool {
   is_among(figure, log) and is_eligible(figure, truth) and every other in log {
     if other.period == figure.period and is_eligible(other, truth) {
       if truth is :first_release {
@@ -163,7 +172,7 @@ spec fn is_truth(figure: Figure, log: [Figure], truth: Truth) -> Bool {
   }
 }
 
-spec fn are_truths(truths: [Figure], log: [Figure], truth: Truth) -> Bool {
+internal spec fn are_truths(truths: [Figure], log: [Figure], truth: Truth) -> Bool {
   (every figure in truths { is_truth(figure, log, truth) }) and every figure in log {
     if is_eligible(figure, truth) {
       any one in truths { one.period == figure.period }

@@ -1,5 +1,3 @@
-import ./history { Figure }
-import ./plan { Plan, Truth }
 import ./samples { day, figure, morning }
 import ./series { Series }
 import ./targets { targets_of }
