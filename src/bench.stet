@@ -6,11 +6,12 @@ import ./forecast {
 import ./plan { Plan, are_asked_by, asks_the_same, is_in_order, is_in_time_order }
 import ./report { Report, is_report_on, report_on }
 import ./series { Replay, Series, is_known_at }
-import ./sums { total_answers_for }
+import ./span { Span }
+import ./sums { is_total_answer_to, total_answers_for }
 import ./targets {
   Settled, Target, has_right_outcome, is_at, is_fair, is_scaled_when_known, targets_of,
 }
-import ./totals { Total }
+import ./totals { Total, is_total_at, is_total_settled }
 
 // The methods begin with the baselines: "last value", and "last season" if the plan has seasons.
 // The targets and totals are in order of series, then origin, then horizon or span.
@@ -30,6 +31,10 @@ pub type Bench {
   claim every target in @targets { is_settled(target, @series, @plan) }
   // Every method has an answer on record for every target, even if that's "missing".
   claim every target in @targets { target.answers.size == @methods.size }
+  // The same goes for totals.
+  claim are_totals_laid_out(@totals, @series.size, @plan)
+  claim every total in @totals { is_settled_in(total, @series, @plan) }
+  claim every total in @totals { total.answers.size == @methods.size }
 
 pub type BenchError = repeated_series(Text) | repeated_method(Text) | period_too_large(Origin)
 
@@ -59,6 +64,7 @@ pub fn Bench.new(take series: List<Series>, plan: Plan) -> Bench fails BenchErro
   Settled { targets, totals } = all_targets(series, in_order)
   var bench = Bench { series, plan: in_order, methods: [], targets, totals, series_by_name }
   bench.run("last value", last_value)
+  prove bench.methods == ["last value"]
   if plan.season > 1 {
     bench.run("last season", request => last_season(request, plan.season))
   }
@@ -75,9 +81,15 @@ fn all_targets(series: [Series], plan: Plan) -> Settled {
     is_settled(target, series, plan) and target.answers.is_empty()
   }
 
+  claim are_totals_laid_out(result.totals, series.size, plan)
+  claim every total in result.totals {
+    is_settled_in(total, series, plan) and total.answers.is_empty()
+  }
+
   var all = Settled {}
   for index, one in series {
     invariant is_laid_out(all.targets, index, plan)
+    invariant are_totals_laid_out(all.totals, index, plan)
 
     Settled { targets, totals } = targets_of(one, index, plan)
     all.targets.append(targets)
@@ -121,14 +133,7 @@ pub fn Bench.run<E>(edit self, take name: Text, forecaster: fn(Request) -> List<
   claim fails == ((old @methods).has(old name) or ask failed _)
 
   // The forecaster gets just what had been published, and is asked about every horizon and span.
-  claim before ask(request, _) {
-    are_asked_by(request.horizons, old @plan)
-      and request.spans == old @plan.spans
-      and any one in old @series {
-        one.name == request.series
-          and is_known_at(request.history.figures, one.figures, request.origin.at)
-      }
-  }
+  claim before ask(request, _) { is_fair_request(request, old @series, old @plan) }
 
   // Nor can it remember the future from an earlier call.
   claim before ask(request, _) {
@@ -139,24 +144,10 @@ pub fn Bench.run<E>(edit self, take name: Text, forecaster: fn(Request) -> List<
   claim if succeeds { ask.calls.size == @plan.origins.size * @series.size }
 
   // It adds one method and its answers, and changes nothing else.
-  claim if succeeds {
-    identical(self, Bench { ..old self, methods: @methods, targets: @targets, totals: @totals })
-      and @methods == old @methods + [old name]
-      and @targets.size == old @targets.size
-      and every at, target in @targets { has_one_more_answer(target, (old @targets)[at]) }
-  }
+  claim if succeeds { has_one_more_method(self, old self, old name) }
 
-  // Each answer is filed under the target that it was for.
-  claim if succeeds {
-    every target in @targets {
-      was_answered(
-        target.answers[@methods.size - 1],
-        @series[target.series],
-        target.origin,
-        target.horizon,
-      )
-    }
-  }
+  // Each answer is filed under the target or total that it was for.
+  claim if succeeds { was_last_method_heard(self) }
 
   @run_with_totals(name, request => Reply { forecasts: forecaster(request) })
 }
@@ -171,14 +162,7 @@ pub fn Bench.run_with_totals<E>(
   claim fails == ((old @methods).has(old name) or ask failed _)
 
   // The forecaster gets just what had been published, and is asked about every horizon and span.
-  claim before ask(request, _) {
-    are_asked_by(request.horizons, old @plan)
-      and request.spans == old @plan.spans
-      and any one in old @series {
-        one.name == request.series
-          and is_known_at(request.history.figures, one.figures, request.origin.at)
-      }
-  }
+  claim before ask(request, _) { is_fair_request(request, old @series, old @plan) }
 
   // Nor can it remember the future from an earlier call.
   claim before ask(request, _) {
@@ -189,24 +173,10 @@ pub fn Bench.run_with_totals<E>(
   claim if succeeds { ask.calls.size == @plan.origins.size * @series.size }
 
   // It adds one method and its answers, and changes nothing else.
-  claim if succeeds {
-    identical(self, Bench { ..old self, methods: @methods, targets: @targets, totals: @totals })
-      and @methods == old @methods + [old name]
-      and @targets.size == old @targets.size
-      and every at, target in @targets { has_one_more_answer(target, (old @targets)[at]) }
-  }
+  claim if succeeds { has_one_more_method(self, old self, old name) }
 
-  // Each answer is filed under the target that it was for.
-  claim if succeeds {
-    every target in @targets {
-      was_answered(
-        target.answers[@methods.size - 1],
-        @series[target.series],
-        target.origin,
-        target.horizon,
-      )
-    }
-  }
+  // Each answer is filed under the target or total that it was for.
+  claim if succeeds { was_last_method_heard(self) }
 
   if @methods.has(name) { fail BenchError.repeated_method(name) }
   (answers, total_answers) = collect_answers(@series, @plan, forecaster)
@@ -222,18 +192,27 @@ pub fn Bench.run_with_totals<E>(
     target.answers.push(answers[target.series][at - target.series * per_series])
   }
 
-  totals_per_series = @plan.origins.size * @plan.spans.size
-  for at, edit total in @totals {
-    total.answers.push(total_answers[total.series][at - total.series * totals_per_series])
+  file_under_totals(edit @totals, total_answers, @plan.origins.size * @plan.spans.size)
+  @methods.push(name)
+}
+
+// `answers` has a row for each series, in its totals' order.
+fn file_under_totals(edit totals: [Total], answers: [List<Answer<Estimate>>], per_series: Int) {
+  claim every at, total in totals {
+    has_gained(total, (old totals)[at])
+      and answers.get(total.series)?.get(at - total.series * per_series) is some(answer)
+      and identical(total.answers[total.answers.size - 1], answer)
   }
 
-  @methods.push(name)
+  for at, edit total in totals {
+    total.answers.push(answers[total.series][at - total.series * per_series])
+  }
 }
 
 // Compares all the methods so far, over all the series together. If those are in different units,
 // the largest dominates every measure but the scaled error and the coverage.
 pub fn Bench.report(self) -> Report {
-  claim is_report_on(result, @targets, @plan.horizons, @methods, @baseline_count)
+  claim is_report_on(result, @targets, @totals, @plan, @methods, @baseline_count)
 
   report_on(@targets, @totals, @plan, @methods, @baseline_count)
 }
@@ -247,7 +226,8 @@ pub fn Bench.report_for(self, series: Str) -> Report? {
         and is_report_on(
           report,
           @targets.filter(target => target.series == index),
-          @plan.horizons,
+          @totals.filter(total => total.series == index),
+          @plan,
           @methods,
           @baseline_count,
         )
@@ -258,6 +238,7 @@ pub fn Bench.report_for(self, series: Str) -> Report? {
   targets = @targets.chunk(index, @plan.origins.size * @plan.horizons.size)
   proof chunk_is_series(@targets, @series.size, @plan, index)
   totals = @totals.chunk(index, @plan.origins.size * @plan.spans.size)
+  proof totals_chunk_is_series(@totals, @series.size, @plan, index)
   report_on(targets, totals, @plan, @methods, @baseline_count)
 }
 
@@ -275,6 +256,13 @@ fn collect_answers<E>(
   claim if succeeds {
     result.0.size == series.size and every at, row in result.0 {
       row.size == plan.origins.size * plan.horizons.size and were_answered(row, series[at], plan)
+    }
+  }
+
+  claim if succeeds {
+    result.1.size == series.size and every at, row in result.1 {
+      row.size == plan.origins.size * plan.spans.size
+        and were_totals_answered(row, series[at], plan)
     }
   }
 
@@ -298,11 +286,20 @@ fn collect_answers<E>(
       row.size == done * plan.horizons.size and were_answered(row, series[i], plan)
     }
 
+    invariant every i, row in total_answers {
+      row.size == done * plan.spans.size and were_totals_answered(row, series[i], plan)
+    }
+
     for at, one in series {
       invariant ask.calls.size == done * series.size + at
       invariant every i, row in answers {
         row.size == (if i < at { done + 1 } else { done }) * plan.horizons.size
           and were_answered(row, series[i], plan)
+      }
+
+      invariant every i, row in total_answers {
+        row.size == (if i < at { done + 1 } else { done }) * plan.spans.size
+          and were_totals_answered(row, series[i], plan)
       }
 
       _ = replays[at].advance(origin.at)
@@ -312,7 +309,11 @@ fn collect_answers<E>(
       prove every nth, answer in fresh { was_answered(answer, one, origin, plan.horizons[nth]) }
       answers[at].append(fresh)
       prove were_answered(answers[at], one, plan)
-      total_answers[at].append(total_answers_for(plan.spans, reply))
+
+      sums = total_answers_for(plan.spans, reply)
+      prove every nth, answer in sums { was_total_answered(answer, one, origin, plan.spans[nth]) }
+      total_answers[at].append(sums)
+      prove were_totals_answered(total_answers[at], one, plan)
     }
   }
 
@@ -360,6 +361,46 @@ spec fn is_settled(target: Target, series: [Series], plan: Plan) -> Bool {
     and is_scaled_when_known(target, one.figures, plan.season)
 }
 
+spec fn are_totals_laid_out(totals: [Total], series_count: Int, plan: Plan) -> Bool {
+  per_series = plan.origins.size * plan.spans.size
+  totals.size == series_count * per_series and every at, total in totals {
+    place = at - total.series * per_series
+    0 <= place < per_series and is_total_at(total, place, plan)
+  }
+}
+
+spec fn is_settled_in(total: Total, series: [Series], plan: Plan) -> Bool {
+  series.get(total.series) is some(one) and is_total_settled(total, one.figures, plan)
+}
+
+spec fn is_fair_request(request: Request, series: [Series], plan: Plan) -> Bool {
+  are_asked_by(request.horizons, plan) and request.spans == plan.spans and any one in series {
+    one.name == request.series
+      and is_known_at(request.history.figures, one.figures, request.origin.at)
+  }
+}
+
+spec fn has_one_more_method(bench: Bench, before: Bench, name: Text) -> Bool {
+  identical(bench, Bench {
+    ..before,
+    methods: bench.methods,
+    targets: bench.targets,
+    totals: bench.totals,
+  })
+    and bench.methods == before.methods + [name]
+    and bench.targets.size == before.targets.size
+    and (every at, target in bench.targets { has_one_more_answer(target, before.targets[at]) })
+    and bench.totals.size == before.totals.size
+    and every at, total in bench.totals { has_gained(total, before.totals[at]) }
+}
+
+// It has one more answer, and is otherwise the same.
+spec fn has_gained(total: Total, before: Total) -> Bool {
+  identical(total, Total { ..before, answers: total.answers })
+    and total.answers.size == before.answers.size + 1
+    and identical(total.answers[..before.answers.size], before.answers)
+}
+
 spec fn has_one_more_answer(target: Target, before: Target) -> Bool {
   target.series == before.series
     and target.origin == before.origin
@@ -368,6 +409,18 @@ spec fn has_one_more_answer(target: Target, before: Target) -> Bool {
     and identical(target.scale, before.scale)
     and target.answers.size == before.answers.size + 1
     and identical(target.answers[..before.answers.size], before.answers)
+}
+
+// Every answer of the last method is one that its forecaster gave.
+spec fn was_last_method_heard(bench: Bench) -> Bool {
+  last = bench.methods.size - 1
+  last >= 0
+    and (every target in bench.targets {
+      was_answered(target.answers[last], bench.series[target.series], target.origin, target.horizon)
+    })
+    and every total in bench.totals {
+      was_total_answered(total.answers[last], bench.series[total.series], total.origin, total.span)
+    }
 }
 
 // Whether the forecaster gave this answer, when it was asked about this series from this origin.
@@ -388,6 +441,28 @@ spec fn were_answered(answers: [Answer], series: Series, plan: Plan) -> Bool {
   }
 }
 
+spec fn was_total_answered(
+  answer: Answer<Estimate>,
+  series: Series,
+  origin: Origin,
+  span: Span,
+) -> Bool {
+  any ask(request, _) returned reply {
+    request.series == series.name
+      and request.origin == origin
+      and request.spans.has(span)
+      and is_total_answer_to(answer, span, reply)
+  }
+}
+
+spec fn were_totals_answered(answers: [Answer<Estimate>], series: Series, plan: Plan) -> Bool {
+  every place, answer in answers {
+    not plan.spans.is_empty()
+      and plan.origins.get(place / plan.spans.size) is some(origin)
+      and was_total_answered(answer, series, origin, plan.spans[place % plan.spans.size])
+  }
+}
+
 // One series' targets are all together, so report_for needn't search for them.
 proof fn chunk_is_series(targets: [Target], series_count: Int, plan: Plan, index: Int) {
   require is_laid_out(targets, series_count, plan), 0 <= index < series_count
@@ -402,4 +477,19 @@ proof fn chunk_is_series(targets: [Target], series_count: Int, plan: Plan, index
   prove every at, target in targets { (target.series == index) == (start <= at < end) }
   filter_none(targets[..start], target => target.series == index)
   filter_all(targets[start..end], target => target.series == index)
+}
+
+// So are its totals.
+proof fn totals_chunk_is_series(totals: [Total], series_count: Int, plan: Plan, index: Int) {
+  require are_totals_laid_out(totals, series_count, plan), 0 <= index < series_count
+
+  spec start = index * (plan.origins.size * plan.spans.size)
+  spec end = start + plan.origins.size * plan.spans.size
+
+  claim 0 <= start <= end <= totals.size
+  claim identical(totals[start..end], totals.filter(total => total.series == index))
+
+  prove every at, total in totals { (total.series == index) == (start <= at < end) }
+  filter_none(totals[..start], total => total.series == index)
+  filter_all(totals[start..end], total => total.series == index)
 }

@@ -23,7 +23,7 @@ internal fn report_on(
   methods: [Text],
   baselines: Size,
 ) -> Report {
-  claim is_report_on(result, targets, plan.horizons, methods, baselines)
+  claim is_report_on(result, targets, totals, plan, methods, baselines)
 
   Report {
     baselines: copy methods[..baselines],
@@ -59,9 +59,16 @@ fn compare_spans(
   methods: [Text],
   baselines: Size,
 ) -> List<Comparison<Span>> {
+  claim are_spans_compared(result, totals, spans, methods, baselines)
+
   var groups = Map<Span, List<read Total>>()
   for span in spans { groups[span] = [] }
-  for total in totals { groups[total.span].push(total) }
+  for done, total in totals {
+    invariant every span, group in groups { identical(group, of_span(totals[..done], span)) }
+
+    groups[total.span].push(total)
+  }
+
   spans.map(span => compare(span, methods, baselines, groups[span]))
 }
 
@@ -88,6 +95,18 @@ pub fn Report.score(self, method: Str, horizon: Horizon) -> read Score? {
 // Returns none if the trial had no such method or span.
 pub fn Report.total_score(self, method: Str, span: Span) -> read Score? {
   from self
+
+  claim if result is none and @span_comparisons.all_distinct(comparison => comparison.horizon) {
+    every comparison in @span_comparisons {
+      comparison.horizon != span or every score in comparison.scores { score.method != method }
+    }
+  }
+
+  claim if result is some(found) {
+    found.method == method and any comparison in @span_comparisons {
+      comparison.horizon == span and any score in comparison.scores { identical(score, found) }
+    }
+  }
 
   comparison = try @span_comparisons.first_where(comparison => comparison.horizon == span)
   comparison.scores.first_where(score => score.method == method)
@@ -180,11 +199,13 @@ fn percent(measure: Measure) -> Text {
 
 // The claims above are written in terms of these definitions.
 
-// Each horizon has a comparison, which is of all the targets at that horizon.
+// Each listed horizon has a comparison, which is of all the targets at that horizon and nothing
+// else. So has each span, of its totals.
 internal spec fn is_report_on(
   report: Report,
   targets: [Target],
-  horizons: [Horizon],
+  totals: [Total],
+  plan: Plan,
   methods: [Text],
   baselines: Int,
 ) -> Bool {
@@ -192,7 +213,8 @@ internal spec fn is_report_on(
 
   0 <= baselines <= methods.size
     and report.baselines == methods[..baselines]
-    and are_horizons_compared(report.comparisons, targets, horizons, methods, baselines)
+    and are_horizons_compared(report.comparisons, targets, plan.horizons, methods, baselines)
+    and are_spans_compared(report.span_comparisons, totals, plan.spans, methods, baselines)
 }
 
 spec fn are_horizons_compared(
@@ -210,4 +232,21 @@ spec fn are_horizons_compared(
 
 spec fn at_horizon(targets: [Target], horizon: Int) -> [Target] {
   targets.filter(target => target.horizon == horizon)
+}
+
+spec fn are_spans_compared(
+  comparisons: [Comparison<Span>],
+  totals: [Total],
+  spans: [Span],
+  methods: [Text],
+  baselines: Int,
+) -> Bool {
+  comparisons.size == spans.size and every at, comparison in comparisons {
+    comparison.horizon == spans[at]
+      and is_comparison_of(comparison, methods, baselines, of_span(totals, spans[at]))
+  }
+}
+
+spec fn of_span(totals: [Total], span: Span) -> [Total] {
+  totals.filter(total => total.span == span)
 }

@@ -4,9 +4,9 @@ import ./measure { Measure, mean, ratio }
 import ./scorable { Scorable }
 import ./scoring_spec {
   bias_over, compared_among, coverage_over, error_on, error_over, forecast_on, gives_ranges,
-  held_on, invalid_among, is_comparable, is_comparison_of, is_ranged, missing_among, range_on,
-  ranged_among, scaled_among, scaled_error_on, scaled_error_over, truth_of, unranged_among,
-  width_on, width_over,
+  held_on, incomplete_among, invalid_among, is_comparable, is_comparison_of, is_ranged,
+  missing_among, range_on, ranged_among, scaled_among, scaled_error_on, scaled_error_over, truth_of,
+  unranged_among, width_on, width_over,
 }
 
 // Each target is counted in exactly one of `already_known`, `no_truth`, `incomplete` and
@@ -145,7 +145,7 @@ internal fn compare<Ahead: Plain, T: Scorable>(
     targets: targets.size,
     already_known: targets.count(target => target.outcome() is :already_known),
     no_truth: targets.count(target => target.outcome() is :no_truth),
-    incomplete: targets.count(target => target.has_truth()) - cases.size,
+    incomplete: count_with_truth(targets) - cases.size,
     compared: cases.size,
     unscaled: cases.count(case => case.scale.is_zero_or_undefined()),
     ranged: ranged.size,
@@ -162,6 +162,12 @@ internal fn compare<Ahead: Plain, T: Scorable>(
       range_width: range_width(ranged, method),
     }),
   }
+}
+
+fn count_with_truth<T: Scorable>(targets: [read T]) -> Int {
+  claim result == incomplete_among<T>(targets) + compared_among<T>(targets).size
+
+  targets.count(target => target.has_truth())
 }
 
 fn count_missing<T: Scorable>(targets: [read T], method: Size) -> Int {

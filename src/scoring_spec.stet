@@ -40,11 +40,16 @@ spec fn has_right_counts<Ahead, T: Scorable>(comparison: Comparison<Ahead>, targ
   comparison.targets == targets.size
     and comparison.already_known == targets.count(target => target.outcome() is :already_known)
     and comparison.no_truth == targets.count(target => target.outcome() is :no_truth)
-    and comparison.incomplete
-      == targets.count(target => target.outcome() is :truth(_) and not is_comparable(target))
+    and comparison.incomplete == incomplete_among(targets)
     and comparison.compared == compared_among(targets).size
     and comparison.unscaled == compared_among(targets).count(target => lacks_scale(target))
     and comparison.ranged == ranged_among(compared_among(targets)).size
+}
+
+internal spec fn incomplete_among<T: Scorable>(targets: [T]) -> Int {
+  opaque
+
+  targets.count(target => target.outcome() is :truth(_) and not is_comparable(target))
 }
 
 internal spec fn missing_among<T: Scorable>(targets: [T], method: Int) -> Int {
