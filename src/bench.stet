@@ -1,5 +1,5 @@
 // Runs forecasters over one set of targets, and collects their answers.
-import ./baselines { last_season, last_value }
+import ./baselines { Season, last_season }
 import ./forecast {
   Answer, Estimate, Forecast, Horizon, Origin, Reply, Request, answers_for, is_answer_to,
 }
@@ -63,14 +63,18 @@ pub fn Bench.new(take series: List<Series>, plan: Plan) -> Bench fails BenchErro
   in_order = plan.in_order()
   Settled { targets, totals } = all_targets(series, in_order)
   var bench = Bench { series, plan: in_order, methods: [], targets, totals, series_by_name }
-  bench.run("last value", last_value)
-  prove bench.methods == ["last value"]
-  if plan.season > 1 {
-    bench.run("last season", request => last_season(request, plan.season))
-  }
-
+  bench.run_baseline("last value", 1)
+  if plan.season > 1 { bench.run_baseline("last season", plan.season) }
   bench.baseline_count = bench.methods.size
   bench
+}
+
+fn Bench.run_baseline(edit self, take name: Text, season: Season) fails BenchError {
+  proved require not @methods.has(name)
+
+  claim succeeds and has_one_more_method(self, old self, old name)
+
+  @run_with_totals(name, request => Reply { forecasts: last_season(request, season) })
 }
 
 fn all_targets(series: [Series], plan: Plan) -> Settled {

@@ -1,3 +1,4 @@
+import ./baselines { last_value }
 import ./history { Figure }
 import ./samples { day, figure, morning }
 import ./span { Span }
