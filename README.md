@@ -1,6 +1,6 @@
 # backtest
 
-A Stet package that gives a forecasting method an honest trial. It replays history from successive starting points, hands your function only the figures that had been published by each, and scores it by horizon against repeating the last value or the last season.
+A Stet package that gives a forecasting method an honest trial. It replays history from successive starting points, hands your function only the figures that had been published by each, and scores it by horizon, or on totals over a lead time, against repeating the last value or the last season.
 
 Add it with `stet add DIR scope/backtest`, where DIR is this folder.
 
@@ -49,6 +49,58 @@ trend             1        0   -6.50   6.50    1.42           0.52         0    
 
 demo/main.stet is a longer example, with seasons and several horizons.
 
+## Totals over a lead time
+An order has to cover several periods together, and the method that's best on single days may be worse on their total. To score the totals, list spans in the plan.
+
+```stet
+import scope/backtest { Bench, Figure, Forecast, Origin, Plan, Range, Reply, Series, Span, TotalForecast }
+
+fn day(number: Int) -> Moment { Moment.epoch() + 24h * number }
+
+fn main() {
+  sold = [0.0, 0.0, 6.0, 0.0, 0.0, 6.0, 0.0, 0.0, 6.0]
+  figures =
+    List.filled_by(9, period => Figure { period, published: day(period + 1), value: sold[period] })
+  origins = [2, 5].map(period => Origin { at: day(period + 1), period })
+  lead_time = Span(1, 3)
+  var bench = Bench([Series("sales", figures)], Plan { origins, horizons: [1], spans: [lead_time] })
+
+  // This method's total is the sum of its forecasts for horizons 1, 2 and 3.
+  bench.run("zero", request => request.horizons.map(horizon => Forecast { horizon, value: 0.0 }))
+
+  // This one gives its own total, so that it can have a range.
+  bench.run_with_totals("two", request => Reply {
+    forecasts: request.horizons.map(horizon => Forecast { horizon, value: 2.0 }),
+    totals: request.spans.map(span => {
+      value = 2.0 * F64(span.size())
+      TotalForecast { span, value, range: Range { low: value - 2.0, high: value + 2.0 } }
+    }),
+  })
+
+  Console.print("{bench.report()}")
+}
+```
+```text
+Horizon 1: compared on 2 of 2 targets
+method      missing  invalid  bias  error  scaled  vs last value  no range   coverage      width
+last value        0        0  6.00   6.00    1.83           1.00         2  undefined  undefined
+zero              0        0  0.00   0.00    0.00           0.00         2  undefined  undefined
+two               0        0  2.00   2.00    0.61           0.33         2  undefined  undefined
+
+Total of horizons 1 to 3: compared on 2 of 2 targets, ranges on 2
+method      missing  invalid   bias  error  scaled  vs last value  no range   coverage      width
+last value        0        0  12.00  12.00    1.22           1.00         2  undefined  undefined
+zero              0        0  -6.00   6.00    0.61           0.50         2  undefined  undefined
+two               0        0   0.00   0.00    0.00           0.00         0     100.0%       4.00
+```
+
+A span's table has the same counts, measures and rules as a horizon's, with totals for its targets.
+- **The truth** is the sum of its periods' truths. A total is already known if any of its periods had a figure at the starting point, and otherwise has no truth if any of them lacks one.
+- **The scale** is the usual one, times the number of periods.
+- **A sum of forecasts** is invalid if any of them is, and otherwise missing if any is missing. It has no range, since ranges don't add up.
+- **A method's own total** takes the place of the sum, even if it's invalid. It needs no forecasts for single horizons, and never counts as one.
+- **A sum that overflows** is still compared, and the measures that depend on it are overflowed. In `bench.totals` it's an infinity.
+
 ## The parts
 | Name | What it is |
 |-|-|
@@ -56,11 +108,13 @@ demo/main.stet is a longer example, with seasons and several horizons.
 | `Series(name, figures)` | All the figures, in any order. `known_at(moment)` returns the `History` as it stood then. |
 | `Origin` | A starting point: a moment `at`, and the `period` that horizons count from. |
 | `Calendar` | Makes periods and origins from UTC dates, from `hourly` to `yearly`. `origins(first, last, step)` starts at the first moment of each period, and `origin(date, hour)` later in one. Either way, horizon 1 is the period that's under way. |
-| `Plan` | The `origins`, the `horizons`, the length of a `season` (1 for none), and which revision is the `truth`: `:latest`, `:first_release` or `:as_of(moment)`. |
-| `Bench(series, plan)` | Settles the targets and runs the baselines. A target is one series, origin and horizon. |
-| `bench.run(name, forecaster)` | Calls a function or closure with a `Request` for each origin and series, in order of time. It returns a `Forecast` for each horizon that it can. If it fails, `run` fails too and records nothing, so catch the failure and return `[]` to have it counted as missing. |
-| `bench.report()`, `bench.report_for(series)` | The scores over all the series, or one. Print the `Report`, or read `comparisons` or `score(method, horizon)`. |
-| `bench.targets` | Every target, with its truth and each method's answer. |
+| `Span(first, last)` | The horizons from one to the other, both included. It fails unless there are 2 to 10,000 of them, none negative. |
+| `Plan` | The `origins`, any `horizons` and `spans`, the length of a `season` (1 for none), and which revision is the `truth`: `:latest`, `:first_release` or `:as_of(moment)`. |
+| `Bench(series, plan)` | Settles the targets and runs the baselines. A target is one series, origin and listed horizon, and a total is one series, origin and span. |
+| `bench.run(name, forecaster)` | Calls a function or closure with a `Request` for each origin and series, in order of time. The request's `horizons` are those that are listed or that its `spans` cover, and the function returns a `Forecast` for each that it can. If it fails, `run` fails too and records nothing, so catch the failure and return `[]` to have it counted as missing. |
+| `bench.run_with_totals(name, forecaster)` | The same, for one that returns a `Reply`, with any `forecasts` and any `totals` of its own. |
+| `bench.report()`, `bench.report_for(series)` | The scores over all the series, or one. Print the `Report`, or read `comparisons` or `score(method, horizon)`. For spans, read `span_comparisons`, where each `horizon` is a `Span`, or `total_score(method, span)`. |
+| `bench.targets`, `bench.totals` | Every target and every total, with its truth and each method's answer. |
 | `last_value`, `last_season` | The baselines, as forecasters that yours can build on. |
 
 The bench controls what it passes to your function. It can't stop a closure from reading the full data by some other route, from remembering an earlier run, or from using settings that were tuned on it.
@@ -88,26 +142,30 @@ The table rounds, and a report's fields don't. A measure whose size is under 0.0
 
 ## What's proved, and what's tested
 Proved:
-- **What a forecaster knows.** The history in a request holds no value or revision published after the request's starting point. It holds every period that had been published by then, once, in order, and in its latest revision. A run's requests come in order of time, one for each series and origin, and each asks for every horizon.
-- **The targets.** A bench has exactly one for each series, origin and horizon that you gave. One is already known exactly when its period had a figure by its starting point. Any other gets the revision that the plan asks for as its truth, unless the series has none. Its scale is unknown exactly when no two periods a season apart had been published by its starting point.
-- **The answers.** A run adds one answer to every target, which comes from the request for that series and origin, and it changes nothing else. A method's only forecast for a horizon is taken unchanged, if its numbers are finite and its range isn't backward. With no forecast the answer is missing, and otherwise it's invalid. A run that fails changes nothing.
+- **What a forecaster knows.** The history in a request holds no value or revision published after the request's starting point. It holds every period that had been published by then, once, in order, and in its latest revision. A run's requests come in order of time, one for each series and origin, and each has the plan's spans and asks for just the horizons that are listed or covered, once each and in ascending order.
+- **The targets.** A bench has exactly one for each series, origin and horizon that you listed. One is already known exactly when its period had a figure by its starting point. Any other gets the revision that the plan asks for as its truth, unless the series has none. Its scale is unknown exactly when no two periods a season apart had been published by its starting point.
+- **The answers.** A run adds one answer to every target and total, which comes from the request for that series and origin, and it changes nothing else. A method's only forecast for a horizon is taken unchanged, if its numbers are finite and its range isn't backward. With no forecast the answer is missing, and otherwise it's invalid. A run that fails changes nothing.
 - **The report.** `report()` covers every target, and `report_for` just those of the series that you name. At each horizon, the compared targets are exactly those with a truth and a forecast from every method. Every count is exact, and the heading's add up. Each method's bias, absolute error and error against each baseline is taken over all the compared targets and no others. Its scaled error is taken over just those of them whose scale is neither zero nor unknown, and the rest are counted. Coverage and width are taken over those of them where every method that gives ranges gave one.
+- **The totals.** A bench has exactly one for each series, origin and span. One is already known exactly when any of its periods had a figure by its starting point. Any other has no truth exactly when one of its periods has none. Otherwise its truth is the sum of one figure for each period, in order of horizon and in the revision that the plan asks for. Its scale is unknown exactly when a target's would be.
+- **The answers for totals.** If a method gives one total for a span, that's taken unchanged, unless a number isn't finite or the range is backward. Then it's invalid, as two are. Only if it gives none is the answer a sum, which takes one usable forecast for each horizon of the span, in order, and has no range. Without all of those it's invalid if any is invalid, and otherwise missing. A horizon's answer never comes from a total.
+- **The report on spans.** Each span has one comparison, in order of first horizon and then of last. It's of just that span's totals, and all that's proved of a horizon's holds for it. Coverage is overflowed if a range was to be scored against a truth that overflowed.
 - **Undefined measures.** Bias and absolute error are undefined exactly when nothing was compared, and scaled error exactly when no compared target has a scale. The division behind every measure gives undefined exactly when its denominator is zero, and never gives NaN or infinity.
 - **The baselines.** `last_value` and `last_season` give one forecast for each horizon. It repeats the latest known figure that's a whole number of seasons before the target, with a season of 1 for the last value. A horizon only goes without if there's no such figure.
-- **Refusals.** A series, a bench or a run is refused for just the reasons in NOTES.md, or because the forecaster failed.
+- **Refusals.** A series, a span, a bench or a run is refused for just the reasons in NOTES.md, or because the forecaster failed.
 
 Where the proofs stop:
-- The scaled error is proved to use each target's `scale`. That a known scale is the mean change over a season, over the whole history and in the revisions known at the origin, is only tested, on up to 100,000 periods with revisions of any age.
-- That a bench runs the right baseline under each name, with the plan's season, is only tested. So is the one-line function that calls your forecaster, and which error a refusal gives.
+- The scaled error is proved to use each target's `scale`. That a known scale is the mean change over a season, over the whole history and in the revisions known at the origin, is only tested, on up to 100,000 periods with revisions of any age. That a total's scale is that times its number of periods is only tested too.
+- Each comparison is proved to come from its own targets or totals alone. That two whole trials give the same scores, when one has a span more, is only tested.
+- That a bench runs the right baseline under each name, with the plan's season, is only tested. So are the two lines that call your forecaster and pass on what it returns, and which error a refusal gives.
 - The proofs about `run` are checked with the forecasters in this project: the baselines, the demo's and those in test/.
 - The measures are proved to be their formulas in F64 arithmetic, added up in the targets' order. Nothing bounds the rounding error.
 - The proofs end at a `Report`'s fields. What's printed is only tested, by examples and on random counts and measures. That includes the rule that coverage only prints as 100.0% if every range held, and as 0.0% if none did. The calendar is only tested too.
 - The claims are about calls that return. Indexes and integer overflow are checked at run time.
 
-Whole trials are also tested against a plain model. The random series have gaps, late figures and revisions, and values that are negative, tiny or huge, and the methods give every kind of unusable answer.
+Whole trials are also tested against a plain model. The random series have gaps, late figures and revisions, and values that are negative, tiny or huge, and the methods give every kind of unusable answer, for horizons and for spans.
 
 ## Speed
-A trial of half a million targets takes about a second and 250 MB. test/large.stet times ones such as ten years of hourly figures from every hour, and test/shapes.stet checks that no mix of gaps, publication times and horizons takes far longer than a plain trial. Nothing about speed is proved.
+A trial of half a million targets takes about a second and 250 MB. test/large.stet times ones such as ten years of hourly figures from every hour, and test/shapes.stet checks that no mix of gaps, publication times and horizons takes far longer than a plain trial. A span costs less than listing its horizons: 28 days from 52 starting points for 1,000 series take under a second. Spans that overlap are each added up separately. Nothing about speed is proved.
 
 Two things still cost more as a history grows:
 - An origin at which old periods have turned up copies all the later ones. Ten years of hours that are backfilled a day at a time take about two seconds, and an hour at a time would take far longer.
