@@ -256,6 +256,7 @@ fn collect_answers<E>(
 ) -> (List<List<Answer>>, List<List<Answer<Estimate>>>) fails E {
   proved require is_in_order(plan)
 
+  claim fails == (ask failed _)
   claim if succeeds { ask.calls.size == plan.origins.size * series.size }
   claim if succeeds {
     result.0.size == series.size and every at, row in result.0 {
