@@ -98,5 +98,5 @@ internal spec fn are_asked_by(horizons: [Horizon], plan: Plan) -> Bool {
 }
 
 spec fn is_asked(horizon: Horizon, listed: [Horizon], spans: [Span]) -> Bool {
-  listed.has(horizon) or any span in spans { span.covers(horizon) }
+  listed.has(horizon) or any span in spans { span.first <= horizon <= span.last }
 }

@@ -37,8 +37,4 @@ pub fn Span.size(self) -> Size {
   @last - @first + 1
 }
 
-pub fn Span.covers(self, horizon: Int) -> Bool {
-  claim result == (@first <= horizon and horizon <= @last)
-
-  @first <= horizon <= @last
-}
+pub fn Span.covers(self, horizon: Int) -> Bool { @first <= horizon <= @last }
