@@ -92,9 +92,6 @@ fn all_targets(series: [Series], plan: Plan) -> Settled {
 
   var all = Settled {}
   for index, one in series {
-    invariant is_laid_out(all.targets, index, plan)
-    invariant are_totals_laid_out(all.totals, index, plan)
-
     Settled { targets, totals } = targets_of(one, index, plan)
     all.targets.append(targets)
     all.totals.append(totals)
@@ -494,7 +491,6 @@ proof fn totals_chunk_is_series(totals: [Total], series_count: Int, plan: Plan, 
   claim 0 <= start <= end <= totals.size
   claim identical(totals[start..end], totals.filter(total => total.series == index))
 
-  prove every at, total in totals { (total.series == index) == (start <= at < end) }
   filter_none(totals[..start], total => total.series == index)
   filter_all(totals[start..end], total => total.series == index)
 }

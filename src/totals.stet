@@ -29,6 +29,7 @@ internal fn total_outcome(
   var sum = 0.0, is_whole = true
   spec var parts: [Figure] = []
   for done in 0..span.size() {
+    // No period so far was known, and the sum has each of them once unless one lacked a truth.
     invariant every figure in known.figures { not (0 <= place_in(span, origin, figure) < done) }
     invariant if is_whole {
       parts.size == done
