@@ -53,7 +53,9 @@ demo/main.stet is a longer example, with seasons and several horizons.
 An order has to cover several periods together, and the method that's best on single days may be worse on their total. To score the totals, list spans in the plan.
 
 ```stet
-import scope/backtest { Bench, Figure, Forecast, Origin, Plan, Range, Reply, Series, Span, TotalForecast }
+import scope/backtest {
+  Bench, Figure, Forecast, Origin, Plan, Range, Reply, Series, Span, TotalForecast,
+}
 
 fn day(number: Int) -> Moment { Moment.epoch() + 24h * number }
 

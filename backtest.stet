@@ -1,5 +1,5 @@
 // Replays history to a forecasting function from successive starting points, using only the figures
-// known then, and scores it by horizon against simple baselines.
+// known then, and scores it against simple baselines, by horizon and on totals over spans.
 
 pub module
 
