@@ -14,6 +14,7 @@ import ./src/report
 import ./src/scoring
 import ./src/series
 import ./src/span
+import ./src/stretch
 import ./src/targets
 import ./src/totals
 
@@ -21,6 +22,8 @@ pub type Figure = history.Figure
 pub type History = history.History
 pub type Series = series.Series
 pub type SeriesError = series.SeriesError
+pub type Stretch = stretch.Stretch
+pub type StretchError = stretch.StretchError
 
 pub type Horizon = forecast.Horizon
 pub type Span = span.Span

@@ -1,0 +1,30 @@
+// A run of periods in which silence means zero, as in a sales log with no row for a quiet day.
+
+const longest = 1_000_000
+
+// The periods from `first` to `last`, both included.
+pub type Stretch { pub readonly first: Int, pub readonly last: Int }
+  claim 1 <= @last - @first + 1 <= 1_000_000
+
+// These hold the first and last periods of what was refused.
+pub type StretchError = empty(Int, Int) | too_long(Int, Int)
+
+pub StretchError is Shown {
+  fn text(self) -> Text {
+    match self {
+      :empty(first, last) => "the stretch {first} to {last} covers no periods"
+      :too_long(first, last) =>
+        "the stretch {first} to {last} covers more than {longest.with_commas()} periods"
+    }
+  }
+}
+
+pub fn Stretch.new(first: Int, last: Int) -> Stretch fails StretchError {
+  claim never panics
+  claim succeeds == (1 <= last - first + 1 <= 1_000_000)
+  claim if succeeds { result.first == first and result.last == last }
+
+  if last < first { fail StretchError.empty(first, last) }
+  if i128(last) - first >= longest { fail StretchError.too_long(first, last) }
+  Stretch { first, last }
+}
