@@ -2,6 +2,7 @@
 import ./baselines { Season }
 import ./history { Figure, History, has_caught_up_with, has_learned, is_among }
 import ./slots { Slots }
+import ./stretch { Stretch }
 
 pub type Series { pub readonly name: Text, pub readonly figures: List<Figure> }
   claim is_in_published_order(@figures)
@@ -37,6 +38,18 @@ pub fn Series.new(take name: Text, figures: [Figure]) -> Series fails SeriesErro
   }
 
   Series { name, figures: in_order }
+}
+
+// Makes a series in which silence means zero. A period of the stretch that has nothing reported by
+// `due(period)` gets a figure of 0, published at that moment, which any later figure revises. `due`
+// is only asked about the stretch's periods.
+pub fn Series.with_zeros(
+  take name: Text,
+  reported: [Figure],
+  stretch: Stretch,
+  due: pure fn(Int) -> Moment,
+) -> Series fails SeriesError {
+  Series(name, reported + stretch.zeros(reported, due))
 }
 
 // Neither of two such figures revises the other, so nothing says which was believed.

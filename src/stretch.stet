@@ -1,4 +1,5 @@
 // A run of periods in which silence means zero, as in a sales log with no row for a quiet day.
+import ./history { Figure }
 
 const longest = 1_000_000
 
@@ -27,4 +28,25 @@ pub fn Stretch.new(first: Int, last: Int) -> Stretch fails StretchError {
   if last < first { fail StretchError.empty(first, last) }
   if i128(last) - first >= longest { fail StretchError.too_long(first, last) }
   Stretch { first, last }
+}
+
+// Returns a figure of 0 for each period that had nothing reported when it was due. One that's
+// reported later gets a zero too, since a gap would tell a forecaster that its figure is coming.
+internal fn Stretch.zeros(self, reported: [Figure], due: pure fn(Int) -> Moment) -> List<Figure> {
+  var is_silent = List.filled(@last - @first + 1, true)
+  for figure in reported {
+    if @first <= figure.period <= @last and figure.published <= due(figure.period) {
+      is_silent[figure.period - @first] = false
+    }
+  }
+
+  var zeros = List<Figure>()
+  for place in 0..is_silent.size {
+    period = @first + place
+    if is_silent[place] {
+      zeros.push(Figure { period, published: due(period), value: 0.0 })
+    }
+  }
+
+  zeros
 }
