@@ -2,11 +2,15 @@
 // from SPEC.md and NOTES.md, and calls none of the package's functions.
 import backtest {
   Answer, Bench, Comparison, Figure, Forecast, Horizon, Measure, Origin, Plan, Range, Reply, Score,
-  Series, Span, SpanComparison, TotalForecast, Truth,
+  Series, Span, SpanComparison, Stretch, TotalForecast, Truth,
 }
 import random
 
-data World { logs: List<List<Figure>>, plan: Plan }
+// The first few logs may each have a silence, which is a stretch where that means zero.
+data World { logs: List<List<Figure>>, plan: Plan, silences: List<Silence> = [] }
+
+// It has a due time for each period, from `first` on.
+data Silence { first: Int, due: List<Moment> }
 
 fn day(number: Int) -> Moment { Moment.epoch() + 24h * number }
 
@@ -53,6 +57,23 @@ fn random_world(seed: u32) -> World {
   World { logs, plan: Plan { origins, horizons, spans, season, truth } }
 }
 
+// A stretch may reach past either end of its log, and a few of its periods are due out of order.
+fn random_world_with_zeros(seed: u32) -> World {
+  world = random_world(seed)
+  var rng = random.new(~seed), silences = List<Silence>()
+  for _ in 0..=rng.below(world.logs.size) {
+    first = rng.below(14) - 9
+    delay = rng.below(4)
+    due = List.filled_by(1 + rng.below(24), place => {
+      day(first + place + if rng.chance(0.1) { rng.below(9) - 3 } else { delay })
+    })
+
+    silences.push(Silence { first, due })
+  }
+
+  World { ..world, silences }
+}
+
 // A method whose answers depend on all that it knows, and are sometimes missing or unusable. It
 // answers in no order, and for horizons that nobody asked about.
 fn erratic(known: [Figure], salt: Int) -> List<Forecast> {
@@ -93,9 +114,16 @@ fn erratic_totals(known: [Figure], salt: Int) -> List<TotalForecast> {
     })
 }
 
+fn series_of(world: World) -> List<Series> {
+  List.filled_by(world.logs.size, at => {
+    Silence { first, due } = world.silences.get(at) else return Series("{at}", world.logs[at])
+    stretch = Stretch(first, first + due.size - 1)
+    Series.with_zeros("{at}", world.logs[at], stretch, period => due[period - first])
+  })
+}
+
 fn run_package(world: World) -> Bench {
-  var bench =
-    Bench(List.filled_by(world.logs.size, at => Series("{at}", world.logs[at])), world.plan)
+  var bench = Bench(series_of(world), world.plan)
   bench.run("erratic 0", request => erratic(request.history.figures, 0))
   bench.run_with_totals("erratic 1", request => Reply {
     forecasts: erratic(request.history.figures, 1),
@@ -113,6 +141,21 @@ fn known_at(log: [Figure], moment: Moment) -> List<Figure> {
       })
     )
     .sorted_by(figure => figure.period)
+}
+
+// Returns the logs of someone who looks at each period when it's due, and writes 0 if it's unknown.
+fn written_out(world: World) -> List<List<Figure>> {
+  var logs = world.logs
+  for at, silence in world.silences {
+    for place, published in silence.due {
+      period = silence.first + place
+      if not known_at(logs[at], published).any(figure => figure.period == period) {
+        logs[at].push(Figure { period, published, value: 0.0 })
+      }
+    }
+  }
+
+  logs
 }
 
 fn true_value(log: [Figure], period: Int, truth: Truth) -> F64? {
@@ -319,6 +362,20 @@ test "every count and measure of a span agrees with the model" (seed: u32) {
   }
 }
 
+test "a trial with zeros agrees with the model, given them written out" (seed: u32) {
+  world = random_world_with_zeros(seed)
+  logs = written_out(world)
+  bench = run_package(world)
+  horizons = [0, 1, 2, 3, 4, 5].filter(horizon => world.plan.horizons.has(horizon))
+  spans = all_spans.filter(span => world.plan.spans.has(span))
+  report = bench.report()
+  expect report.comparisons == horizons.map(horizon => model(logs, world.plan, [horizon]))
+  expect report.span_comparisons == spans.map(span => span_model(logs, world.plan, span))
+  for at, log in logs {
+    expect bench.series[at].figures == log.sorted_by(figure => (figure.published, figure.period))
+  }
+}
+
 test "adding a span changes no other span's or horizon's scores" (seed: u32) {
   world = random_world(seed)
   report = run_package(world).report()
@@ -332,8 +389,8 @@ test "adding a span changes no other span's or horizon's scores" (seed: u32) {
 }
 
 // Lists all that a forecaster has been told by the time that it passes `moment`.
-fn told_by(moment: Moment, logs: [List<Figure>], plan: Plan) -> List<Text> {
-  var bench = Bench(List.filled_by(logs.size, at => Series("{at}", logs[at])), plan)
+fn told_by(moment: Moment, world: World) -> List<Text> {
+  var bench = Bench(series_of(world), world.plan)
   var told = List<Text>(), needed = 0
   bench.run("spy", request => {
     asked = "{request.series} {request.origin} {request.horizons} {request.spans}"
@@ -346,10 +403,10 @@ fn told_by(moment: Moment, logs: [List<Figure>], plan: Plan) -> List<Text> {
 }
 
 test "a forecaster can't tell whether there's any future at all" (seed: u32) {
-  world = random_world(seed)
+  world = each(random_world(seed), random_world_with_zeros(seed))
   for origin in world.plan.origins {
     past = world.logs.map(log => log.filter(figure => figure.published <= origin.at))
-    expect told_by(origin.at, world.logs, world.plan) == told_by(origin.at, past, world.plan)
+    expect told_by(origin.at, world) == told_by(origin.at, World { ..world, logs: past })
   }
 }
 
@@ -384,4 +441,16 @@ test "the random trials often have totals of every kind" {
   expect scores.count(score => score.without_range > 0) >= 25
   expect scores.count(score => score.missing > 0) >= 10
   expect scores.count(score => score.invalid > 0) >= 10
+}
+
+test "the random trials with zeros often score one, revise one, and have both kinds of series" {
+  worlds = List.filled_by(100, seed => random_world_with_zeros(u32(seed)))
+  expect worlds.count(world => world.silences.size < world.logs.size) >= 25
+  expect worlds.count(world => run_package(world).targets.any(target => {
+    target.outcome is :truth(truth) and not world.logs[target.series].has(truth)
+  })) >= 25
+
+  expect worlds.count(world => written_out(world)[0][world.logs[0].size..]
+      .any(zero => { world.logs[0].any(figure => figure.period == zero.period) }))
+    >= 25
 }
