@@ -1,5 +1,5 @@
 // Runs trials of a realistic size, and checks their reports and how long they take.
-import backtest { Bench, Figure, Forecast, Horizon, Origin, Plan, Series, Span }
+import backtest { Bench, Figure, Forecast, Horizon, Origin, Plan, Series, Span, Stretch }
 import tasks
 
 // This is six times what the slowest trial should take, to allow for a slow machine.
@@ -113,6 +113,43 @@ fn is_span_as_cheap_as_its_horizons() -> Bool {
   true
 }
 
+// Each product sells in one period of every five. Returns how long it took to make and try them.
+fn time_slow_sellers(count: Size, size: Size, are_zeros_written: Bool) -> Duration {
+  start = Clock.monotonic()
+  series = List.filled_by(count, n => {
+    figures = List.filled_by(size, period => {
+      Figure { period, published: hour(period + 1), value: if period % 5 == 0 { 5.0 } else { 0.0 } }
+    })
+
+    if are_zeros_written { return Series("{n}", figures) }
+    sales = figures.filter(figure => figure.value != 0.0)
+    Series.with_zeros("{n}", sales, Stretch(0, size - 1), period => hour(period + 1))
+  })
+
+  // Every total is 15. The last value makes it 0 at four origins of five, and 75 at the other.
+  lead_time = Span(1, 15)
+  report = Bench(series, Plan { ..hourly(size - 100, 50), spans: [lead_time] }).report()
+  is_right = report.comparisons.all(comparison => comparison.compared == count * 50)
+    and report.total_score("last value", lead_time)?.absolute_error == :value(24.0)
+  if not is_right { panic("the report is wrong:\n{report}") }
+  Clock.monotonic() - start
+}
+
+// The two should cost the same. The limit allows for noise.
+fn are_zeros_as_cheap_as_written_ones(title: Str, count: Size, size: Size) -> Bool {
+  written = time_slow_sellers(count, size, true)
+  made_up = tasks.isolated(
+    limits: tasks.Limits { cpu: :total(written * 3) },
+    () => time_slow_sellers(count, size, false),
+  ) catch tasks.StopReport(stop) {
+    Console.print("{title}: {stop}")
+    return false
+  }
+
+  Console.print("{title}: {made_up}, against {written} with the zeros written out")
+  true
+}
+
 fn main() -> u8 {
   at_once = backfilled(175_200, _ => 175_150)
   by_the_day = backfilled(175_200, period => 175_200 - period / 24 * 24)
@@ -127,6 +164,8 @@ fn main() -> u8 {
     passes("a backfill", [at_once], hourly(175_100, 70), 70, -1.0),
     passes("a backfill of a day each day", [by_the_day], hourly(87_650, 87_500), 87_500, -1.0),
     is_span_as_cheap_as_its_horizons(),
+    are_zeros_as_cheap_as_written_ones("1,000 slow sellers", 1000, 730),
+    are_zeros_as_cheap_as_written_ones("the longest stretch", 1, 1_000_000),
   ]
 
   if results.has(false) { 1 } else { 0 }
