@@ -2,7 +2,7 @@
 import ./baselines { Season }
 import ./history { Figure, History, has_caught_up_with, has_learned, is_among }
 import ./slots { Slots }
-import ./stretch { Stretch }
+import ./stretch { Stretch, is_due_zero, was_published }
 
 pub type Series { pub readonly name: Text, pub readonly figures: List<Figure> }
   claim is_in_published_order(@figures)
@@ -49,6 +49,28 @@ pub fn Series.with_zeros(
   stretch: Stretch,
   due: pure fn(Int) -> Moment,
 ) -> Series fails SeriesError {
+  claim succeeds == is_acceptable(reported)
+  claim if succeeds { result.name == name }
+
+  // No reported figure is lost or changed.
+  claim if succeeds {
+    every figure in reported { is_among(figure, result.figures) }
+  }
+
+  // No zero is made up outside the stretch, or before it's due.
+  claim if succeeds {
+    every figure in result.figures {
+      is_among(figure, reported) or is_due_zero(figure, reported, stretch, due)
+    }
+  }
+
+  // No period of the stretch is still a gap when it's due.
+  claim if succeeds {
+    every period in stretch.first..=stretch.last {
+      was_published(result.figures, period, due(period))
+    }
+  }
+
   Series(name, reported + stretch.zeros(reported, due))
 }
 

@@ -33,8 +33,17 @@ pub fn Stretch.new(first: Int, last: Int) -> Stretch fails StretchError {
 // Returns a figure of 0 for each period that had nothing reported when it was due. One that's
 // reported later gets a zero too, since a gap would tell a forecaster that its figure is coming.
 internal fn Stretch.zeros(self, reported: [Figure], due: pure fn(Int) -> Moment) -> List<Figure> {
+  claim every zero in result { is_due_zero(zero, reported, self, due) }
+  claim every period in @first..=@last {
+    was_published(reported, period, due(period)) or was_published(result, period, due(period))
+  }
+
   var is_silent = List.filled(@last - @first + 1, true)
-  for figure in reported {
+  for done, figure in reported {
+    invariant every place, silent in is_silent {
+      silent == not was_published(reported[..done], @first + place, due(@first + place))
+    }
+
     if @first <= figure.period <= @last and figure.published <= due(figure.period) {
       is_silent[figure.period - @first] = false
     }
@@ -42,6 +51,11 @@ internal fn Stretch.zeros(self, reported: [Figure], due: pure fn(Int) -> Moment)
 
   var zeros = List<Figure>()
   for place in 0..is_silent.size {
+    invariant every zero in zeros { is_due_zero(zero, reported, self, due) }
+    invariant every period in @first..@first + place {
+      was_published(reported, period, due(period)) or was_published(zeros, period, due(period))
+    }
+
     period = @first + place
     if is_silent[place] {
       zeros.push(Figure { period, published: due(period), value: 0.0 })
@@ -49,4 +63,23 @@ internal fn Stretch.zeros(self, reported: [Figure], due: pure fn(Int) -> Moment)
   }
 
   zeros
+}
+
+// The claims above are written in terms of these definitions.
+
+internal spec fn was_published(log: [Figure], period: Int, moment: Moment) -> Bool {
+  any figure in log { figure.period == period and figure.published <= moment }
+}
+
+// It's a 0 in the stretch, published when it was due, for a period with nothing reported by then.
+internal spec fn is_due_zero(
+  zero: Figure,
+  reported: [Figure],
+  stretch: Stretch,
+  due: pure fn(Int) -> Moment,
+) -> Bool {
+  identical(zero.value, 0.0)
+    and stretch.first <= zero.period <= stretch.last
+    and zero.published == due(zero.period)
+    and not was_published(reported, zero.period, zero.published)
 }
