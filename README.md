@@ -103,11 +103,46 @@ A span's table has the same counts, measures and rules as a horizon's, with tota
 - **A method's own total** takes the place of the sum, even if it's invalid. It needs no forecasts for single horizons, and never counts as one.
 - **A sum that overflows** is still compared, and the measures that depend on it are overflowed. In `bench.totals` it's an infinity.
 
+## Days with no sales
+A period with no figure is normally a gap, which can't be scored. If your log has no row for a day when nothing sold, make the series with `Series.with_zeros`. Give it the stretch of periods that the log covers, and a rule for when each period's figure is due.
+
+```stet
+import scope/backtest { Bench, Figure, Origin, Plan, Series, Stretch }
+
+fn day(number: Int) -> Moment { Moment.epoch() + 24h * number }
+
+// A day's figure is due on the morning after it ends.
+fn due(period: Int) -> Moment { day(period + 1) + 6h }
+
+fn main() {
+  // The log covers days 0 to 8, and something sold on three of them.
+  sold = [2, 5, 8].map(period => Figure { period, published: due(period), value: 6.0 })
+  series = Series.with_zeros("sales", sold, Stretch(0, 8), due)
+  Console.print("{series.known_at(due(5)).figures.map(figure => figure.value)}")
+
+  origins = [2, 5].map(period => Origin { at: due(period), period })
+  Console.print("{Bench([series], Plan { origins, horizons: [1] }).report()}")
+}
+```
+```text
+[0, 0, 6, 0, 0, 6]
+Horizon 1: compared on 2 of 2 targets
+method      missing  invalid  bias  error  scaled  vs last value  no range   coverage      width
+last value        0        0  6.00   6.00    1.83           1.00         2  undefined  undefined
+```
+
+A period of the stretch that has nothing reported by the time it's due gets a figure of 0, published at that moment. That's a figure like any other, in histories, truths, totals, baselines and scales. One trial may have series of both kinds.
+- **End the stretch where your log ends,** or the days that you haven't recorded yet will be scored as zeros. Outside it, figures are kept and gaps stay gaps.
+- **A reported figure is kept as it is,** with its revisions. A product that never sold needs no figures.
+- **A figure that's published after it was due revises a zero,** since until then nobody could tell that it was coming. So that period's first release is 0, and it's already known from when it's due. Choose a due time by which your figures are normally in.
+
 ## The parts
 | Name | What it is |
 |-|-|
 | `Figure` | A period's value, and when it was published. A revision is another figure for the same period. Periods are consecutive whole numbers. |
 | `Series(name, figures)` | All the figures, in any order. `known_at(moment)` returns the `History` as it stood then. |
+| `Series.with_zeros(name, figures, stretch, due)` | The same, with a figure of 0 for each period of the stretch that has none by `due(period)`. The rule is a function or closure with no effects, and is only asked about the stretch's periods. |
+| `Stretch(first, last)` | The periods from one to the other, both included. They may be negative. It fails with a `StretchError` unless there are 1 to 1,000,000 of them. |
 | `Origin` | A starting point: a moment `at`, and the `period` that horizons count from. |
 | `Calendar` | Makes periods and origins from UTC dates, from `hourly` to `yearly`. `origins(first, last, step)` starts at the first moment of each period, and `origin(date, hour)` later in one. Either way, horizon 1 is the period that's under way. |
 | `Span(first, last)` | The horizons from one to the other, both included. It fails unless there are 2 to 10,000 of them, none negative. |
@@ -145,6 +180,7 @@ The table rounds, and a report's fields don't. A measure whose size is under 0.0
 ## What's proved, and what's tested
 Proved:
 - **What a forecaster knows.** The history in a request holds no value or revision published after the request's starting point. It holds every period that had been published by then, once, in order, and in its latest revision. A run's requests come in order of time, one for each series and origin, and each has the plan's spans and asks for just the horizons that are listed or covered, once each and in ascending order.
+- **The zeros.** A series that's made with zeros has every reported figure, unchanged. Any other figure in it is a 0 for a period of the stretch, published at the moment that it's due, and that period had nothing reported by then. Every period of the stretch has a figure by the time it's due. Once anything is reported for a period, no made-up zero is known in its place. Which zeros are out by some moment doesn't depend on anything that's reported after it. The other proofs take these zeros as figures like any other.
 - **The targets.** A bench has exactly one for each series, origin and horizon that you listed. One is already known exactly when its period had a figure by its starting point. Any other gets the revision that the plan asks for as its truth, unless the series has none. Its scale is unknown exactly when no two periods a season apart had been published by its starting point.
 - **The answers.** A run adds one answer to every target and total, which comes from the request for that series and origin, and it changes nothing else. A method's only forecast for a horizon is taken unchanged, if its numbers are finite and its range isn't backward. With no forecast the answer is missing, and otherwise it's invalid. A run that fails changes nothing.
 - **The report.** `report()` covers every target, and `report_for` just those of the series that you name. At each horizon, the compared targets are exactly those with a truth and a forecast from every method. Every count is exact, and the heading's add up. Each method's bias, absolute error and error against each baseline is taken over all the compared targets and no others. Its scaled error is taken over just those of them whose scale is neither zero nor unknown, and the rest are counted. Coverage and width are taken over those of them where every method that gives ranges gave one.
@@ -153,21 +189,22 @@ Proved:
 - **The report on spans.** Each span has one comparison, in order of first horizon and then of last. It's of just that span's totals, and all that's proved of a horizon's holds for it. Coverage is overflowed if a range was to be scored against a truth that overflowed.
 - **Undefined measures.** Bias and absolute error are undefined exactly when nothing was compared, and scaled error exactly when no compared target has a scale. The division behind every measure gives undefined exactly when its denominator is zero, and never gives NaN or infinity.
 - **The baselines.** `last_value` and `last_season` give one forecast for each horizon. It repeats the latest known figure that's a whole number of seasons before the target, with a season of 1 for the last value. A horizon only goes without if there's no such figure.
-- **Refusals.** A series, a span, a bench or a run is refused for just the reasons in NOTES.md, or because the forecaster failed.
+- **Refusals.** A series, a stretch, a span, a bench or a run is refused for just the reasons in NOTES.md, or because the forecaster failed.
 
 Where the proofs stop:
 - The scaled error is proved to use each target's `scale`. That a known scale is the mean change over a season, over the whole history and in the revisions known at the origin, is only tested, on up to 100,000 periods with revisions of any age. That a total's scale is that times its number of periods is only tested too.
 - Each comparison is proved to come from its own targets or totals alone. That two whole trials give the same scores, when one has a span more, is only tested.
 - That a bench runs the right baseline under each name, with the plan's season, is only tested. So are the two lines that call your forecaster and pass on what it returns, and which error a refusal gives.
 - The proofs about `run` are checked with the forecasters in this project: the baselines, the demo's and those in test/.
+- That a trial with zeros gives the same report as one with them written out is only tested. So is that the due rule is only asked about the stretch.
 - The measures are proved to be their formulas in F64 arithmetic, added up in the targets' order. Nothing bounds the rounding error.
 - The proofs end at a `Report`'s fields. What's printed is only tested, by examples and on random counts and measures. That includes the rule that coverage only prints as 100.0% if every range held, and as 0.0% if none did. The calendar is only tested too.
 - The claims are about calls that return. Indexes and integer overflow are checked at run time.
 
-Whole trials are also tested against a plain model. The random series have gaps, late figures and revisions, and values that are negative, tiny or huge, and the methods give every kind of unusable answer, for horizons and for spans.
+Whole trials are also tested against a plain model. The random series have gaps, late figures and revisions, values that are negative, tiny or huge, and stretches of zeros, and the methods give every kind of unusable answer, for horizons and for spans.
 
 ## Speed
-A trial of half a million targets takes about a second and 250 MB. test/large.stet times ones such as ten years of hourly figures from every hour, and test/shapes.stet checks that no mix of gaps, publication times and horizons takes far longer than a plain trial. A span costs less than listing its horizons: 28 days from 52 starting points for 1,000 series take under a second. Spans that overlap are each added up separately. Nothing about speed is proved.
+A trial of half a million targets takes about a second and 250 MB. test/large.stet times ones such as ten years of hourly figures from every hour, and test/shapes.stet checks that no mix of gaps, publication times and horizons takes far longer than a plain trial. A span costs less than listing its horizons: 28 days from 52 starting points for 1,000 series take under a second. Spans that overlap are each added up separately. A series with zeros stores each one, so it costs about what it would with them written out: the longest stretch takes about half a second. Nothing about speed is proved.
 
 Two things still cost more as a history grows:
 - An origin at which old periods have turned up copies all the later ones. Ten years of hours that are backfilled a day at a time take about two seconds, and an hour at a time would take far longer.
