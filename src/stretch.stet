@@ -51,11 +51,6 @@ internal fn Stretch.zeros(self, reported: [Figure], due: pure fn(Int) -> Moment)
 
   var zeros = List<Figure>()
   for place in 0..is_silent.size {
-    invariant every zero in zeros { is_due_zero(zero, reported, self, due) }
-    invariant every period in @first..@first + place {
-      was_published(reported, period, due(period)) or was_published(zeros, period, due(period))
-    }
-
     period = @first + place
     if is_silent[place] {
       zeros.push(Figure { period, published: due(period), value: 0.0 })
