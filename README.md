@@ -180,19 +180,20 @@ The table rounds, and a report's fields don't. A measure whose size is under 0.0
 ## What's proved, and what's tested
 Proved:
 - **What a forecaster knows.** The history in a request holds no value or revision published after the request's starting point. It holds every period that had been published by then, once, in order, and in its latest revision. A run's requests come in order of time, one for each series and origin, and each has the plan's spans and asks for just the horizons that are listed or covered, once each and in ascending order.
-- **The zeros.** A series that's made with zeros has every reported figure, unchanged. Any other figure in it is a 0 for a period of the stretch, published at the moment that it's due, and that period had nothing reported by then. Every period of the stretch has a figure by the time it's due. Once anything is reported for a period, no made-up zero is known in its place. Which zeros are out by some moment doesn't depend on anything that's reported after it. The other proofs take these zeros as figures like any other.
-- **The targets.** A bench has exactly one for each series, origin and horizon that you listed. One is already known exactly when its period had a figure by its starting point. Any other gets the revision that the plan asks for as its truth, unless the series has none. Its scale is unknown exactly when no two periods a season apart had been published by its starting point.
+- **The zeros.** A series that's made with zeros has every reported figure, unchanged. Any other figure in it is a 0 for a period of the stretch, published at the moment that it's due, and that period had nothing reported by then. Every period of the stretch has a figure by the time it's due. The other proofs take these zeros as figures like any other.
+- **Zeros and late figures.** Once a period's reported figure is published, no history shows a made-up zero in its place. The zero can still be that period's truth, under `:first_release` or an earlier `:as_of`. For the same stretch and due rule, the zeros that are out by some moment don't depend on anything that's reported later.
+- **The targets.** A bench has exactly one for each series, origin and horizon that you listed. A target is already known exactly when its period had a figure by its starting point. Otherwise its truth is the revision that the plan asks for, if the series has one. Its scale is unknown exactly when no two periods a season apart had been published by its starting point.
 - **The answers.** A run adds one answer to every target and total, which comes from the request for that series and origin, and it changes nothing else. A method's only forecast for a horizon is taken unchanged, if its numbers are finite and its range isn't backward. With no forecast the answer is missing, and otherwise it's invalid. A run that fails changes nothing.
-- **The report.** `report()` covers every target, and `report_for` just those of the series that you name. At each horizon, the compared targets are exactly those with a truth and a forecast from every method. Every count is exact, and the heading's add up. Each method's bias, absolute error and error against each baseline is taken over all the compared targets and no others. Its scaled error is taken over just those of them whose scale is neither zero nor unknown, and the rest are counted. Coverage and width are taken over those of them where every method that gives ranges gave one.
-- **The totals.** A bench has exactly one for each series, origin and span. One is already known exactly when any of its periods had a figure by its starting point. Any other has no truth exactly when one of its periods has none. Otherwise its truth is the sum of one figure for each period, in order of horizon and in the revision that the plan asks for. Its scale is unknown exactly when a target's would be.
-- **The answers for totals.** If a method gives one total for a span, that's taken unchanged, unless a number isn't finite or the range is backward. Then it's invalid, as two are. Only if it gives none is the answer a sum, which takes one usable forecast for each horizon of the span, in order, and has no range. Without all of those it's invalid if any is invalid, and otherwise missing. A horizon's answer never comes from a total.
+- **The report.** `report()` covers every target, and `report_for` just those of the series that you name. At each horizon, the compared targets are exactly those with a truth and a forecast from every method. Every count is exact, and the compared and left-out targets add up to all of them. Each method's bias, absolute error and error against each baseline is taken over all the compared targets and no others. Its scaled error is taken over just the compared targets whose scale is neither zero nor unknown, and the rest are counted. Coverage and width are taken over the compared targets where every method that gives ranges gave one.
+- **The totals.** A bench has exactly one for each series, origin and span. A total is already known exactly when any of its periods had a figure by its starting point. Any other has no truth exactly when one of its periods has none. Otherwise its truth is the sum of one figure for each period, in order of horizon and in the revision that the plan asks for. Its scale is unknown exactly when a target's would be.
+- **The answers for totals.** A method's own total for a span is taken unchanged. It's invalid if a number isn't finite, its range is backward, or the method gave more than one. If the method gave none, the answer is the sum of one forecast for each horizon of the span, in order, with no range. That sum is invalid if any of those forecasts is, and otherwise missing if any is missing. A horizon's answer never comes from a total.
 - **The report on spans.** Each span has one comparison, in order of first horizon and then of last. It's of just that span's totals, and all that's proved of a horizon's holds for it. Coverage is overflowed if a range was to be scored against a truth that overflowed.
 - **Undefined measures.** Bias and absolute error are undefined exactly when nothing was compared, and scaled error exactly when no compared target has a scale. The division behind every measure gives undefined exactly when its denominator is zero, and never gives NaN or infinity.
 - **The baselines.** `last_value` and `last_season` give one forecast for each horizon. It repeats the latest known figure that's a whole number of seasons before the target, with a season of 1 for the last value. A horizon only goes without if there's no such figure.
 - **Refusals.** A series, a stretch, a span, a bench or a run is refused for just the reasons in NOTES.md, or because the forecaster failed.
 
 Where the proofs stop:
-- The scaled error is proved to use each target's `scale`. That a known scale is the mean change over a season, over the whole history and in the revisions known at the origin, is only tested, on up to 100,000 periods with revisions of any age. That a total's scale is that times its number of periods is only tested too.
+- The scaled error is proved to use each target's `scale`. That a known scale is the mean change over a season, over the whole history and in the revisions known at the origin, is only tested, on up to 100,000 periods with revisions of any age. So it's only tested which targets have a scale of zero, and are left out of the scaled error for it. That a total's scale is a target's times its number of periods is only tested too.
 - Each comparison is proved to come from its own targets or totals alone. That two whole trials give the same scores, when one has a span more, is only tested.
 - That a bench runs the right baseline under each name, with the plan's season, is only tested. So are the two lines that call your forecaster and pass on what it returns, and which error a refusal gives.
 - The proofs about `run` are checked with the forecasters in this project: the baselines, the demo's and those in test/.
