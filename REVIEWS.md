@@ -29,3 +29,34 @@ I read each rule against its claims. In a scratch copy, I also made a failing fo
 - A zero is only proved to give way to a reported figure in what's known at a moment. It can still be the truth (item 1).
 - Zeros are only proved not to depend on later reports for the same stretch and due rule. A stretch that ends at a product's last sale does depend on them.
 - It's proved when a scale is unknown, but only tested when it's zero. Both decide which targets the scaled error leaves out.
+
+## 2027-01-09, second review, at 613be7d
+I looked where the review above didn't, and found one bug of speed and one small one. I found no wrong score, lost figure, leak of the future or panic. The code hasn't changed, so that review's bug and its six questions still stand.
+
+### Bug: a forecaster that looks up a second series takes two minutes
+- **Input:** two series, "load" and "weather", each with ten years of hours. Each period p from 0 to 87,599 has the value `p % 100`, published at hour p + 1. The bench has only "load", with horizon 1 and an origin for every period p at hour p + 1. The forecaster's value is `weather.known_at(request.origin.at).get(request.origin.period) else 0.0`.
+- **Right answer:** a few seconds. Forecasting load from weather, or sales from prices, is ordinary, and `known_at` is the package's only way to read another series as it stood at the origin. The trial takes 2.4 s if the forecaster instead copies all the figures in `weather.figures` that were published by then, at every origin, and the report is the same. README.md lists two things that cost more as a history grows, and this isn't one of them.
+- **What it did:** it took 113 s, and 111 s on a second run, in a program made by `stet build`. One year takes 0.9 s and five take 26 s.
+
+### Small bug: a program that adds the package can't print a `Plan`
+- **Input:** in a project that has run `stet add DIR scope/backtest`, write `plan = Plan { origins: [], horizons: [1] }` and `Console.print("{plan}")`.
+- **Right answer:** the plan, with its spans. NOTES.md says "A `Plan` that a caller prints by itself shows its spans, even if there are none." A program in the package's own folder does print it.
+- **What it did:** it didn't compile: "not-printable: A `scope/backtest.Plan` can't be interpolated". The plan's fields can be printed one by one. A `Target`, `Total`, `Comparison` or `Score` is refused in the same way, though nothing promises that those print.
+
+### For the owner to decide
+These follow the written rules, but could hurt a user. They're numbered on from the six above.
+
+7. **Sales that are reported before they're due can leave only the zeros to be scored.** Each even day from 0 to 28 sells 10, published at 22:00 that day. The stretch is 0 to 29, and a day is due at 06:00 the next morning, as in README.md. The origins are at the midnights after days 5 to 24, which is when `Calendar.daily.origins` puts them. At horizon 0, each day with a sale is already known and each day without one is compared. So "always zero" has error 0 and "always ten" has error 10, on 10 of 20 targets, though over all 20 days they tie at 5. The same happens at horizon 1 if the log only has dates, and each row is published at the start of its own day. The heading says "10 already known", but not that those are all the sales. This is item 1's opposite, and README.md's advice to choose a due time by which figures are normally in leads to it. Should README.md warn against an origin that falls between a period's sales and its due time?
+8. **One method's few ranges can make every method's coverage 100%.** Period p has the value `p % 5`, with origins after 5 to 24 and horizon 1. The ranges 0 to 0 and 0 to 3 cover 20.0% and 80.0%. Add a method that forecasts every target but only gives a range after period 9, and both print 100.0%, with 0 under "no range". The heading does say "ranges on 1". It's item 4 for ranges, but here no forecast is missing.
+9. **By default, recent targets are scored against figures that haven't been revised yet.** Days 0 to 29 are first reported as 90 and revised to 100 twenty days later, and the log ends on day 30. With origins after 5 to 24 and horizon 1, a method that always gives the final 100 has error 8, and the last value has 2. Nothing counts the 16 of 20 truths that are still first releases. Should README.md say to end the origins before the figures that may still change?
+10. **Many overlapping spans are slow,** as README.md hints. Every lead time from 2 to 365 days, each starting at horizon 1, took 101 s for 1,000 series and 52 origins. Listing the 365 horizons took 20 s, though README.md says that a span costs less than listing its horizons. Lead times up to 90 days for 100 series took under a second.
+
+### What I tried
+All of it was through separate projects that added the package with `stet add`. These gave no trouble:
+- `stet prove`, `stet prove deps` and `stet release` in a caller's project, and `stet release` in a copy of the package. A caller can't build a `Series`, `History` or `Stretch` with braces, to get round its checks.
+- A forecaster that tunes itself by a trial of its own, whose inner bench is refused, that keeps a count, reads the clock and starts tasks, or that panics. Copies of one bench that run in several tasks.
+- A sweep of 1,000 methods over ten years of days took 2.4 s and 770 MB. 30,490 slow sellers of 1,941 days took 21 s and 4.5 GB, about ten times what a tenth of them did.
+- A whole history that's published again on each of 3,650 days took 2.6 s. Periods 2^32 apart, 200,000 short series with a season, and hourly figures that come up to 90 days late in random order each took under a second.
+- Measures at each edge of the table's rounding, negative zeros, the messages of five refusals, and a season that's longer than the history. Calendar origins with the largest step, backward dates or the wrong calendar for the series.
+
+As the issue asked, I didn't check what README.md calls proved.
