@@ -1,7 +1,7 @@
 // Series in which silence means zero, as a user would write them.
 import backtest {
-  Bench, Figure, Forecast, Measure, Origin, Outcome, Plan, Report, Request, Series, Span, Stretch,
-  Truth,
+  Bench, Figure, Forecast, Horizon, Measure, Origin, Outcome, Plan, Report, Request, Series, Span,
+  Stretch, Truth,
 }
 
 fn day(number: Int) -> Moment { Moment.epoch() + 24h * number }
@@ -134,10 +134,10 @@ test "a late figure revises a zero, so that no gap gives it away" {
   expect series.known_at(day(5) - 1us).figures == sales([], 0, 2).figures
   expect values_on(series, 5) == [(0, 0.0), (1, 7.0), (2, 0.0)]
 
-  (truth, actual) = each((Truth.latest, figure(1, 5, 7.0)), (Truth.first_release, on_time(1, 0.0)))
+  truth = each(Truth.latest, Truth.first_release)
   plan = Plan { origins: after([0, 1]), horizons: [0, 1], truth }
   expect Bench([series], plan).targets[1..3].map(target => target.outcome)
-    == [:truth(actual), :already_known]
+    == [:truth(figure(1, 5, 7.0)), :already_known]
 }
 
 test "a figure is only late after the very moment that it's due" {
@@ -176,4 +176,80 @@ test "the other reasons to refuse a series apply, in the stretch and outside it"
   period = each(1, 9)
   expect sales([on_time(period, F64.nan())], 0, 3) fails :not_finite("sales", _)
   expect sales([on_time(period, 1.0), on_time(period, 2.0)], 0, 3) fails :conflicting("sales", _)
+}
+
+// "zero" and "ten" are tried from the origins after periods 5 to 24.
+fn zero_against_ten(series: Series, horizon: Horizon, truth: Truth = :latest) -> Report {
+  origins = after(List.filled_by(20, n => 5 + n))
+  var bench = Bench([series], Plan { origins, horizons: [horizon], truth })
+  bench.run("zero", request => flat(request, 0.0))
+  bench.run("ten", request => flat(request, 10.0))
+  bench.report()
+}
+
+fn errors(report: Report) -> List<(Text, Measure)> {
+  report.comparisons[0].scores.map(score => (score.method, score.absolute_error))
+}
+
+test "sales that are all a minute late are still the first releases" {
+  reported =
+    List.filled_by(30, period => Figure { period, published: next_day(period) + 1m, value: 10.0 })
+  report = zero_against_ten(sales(reported, 0, 29), 1, :first_release)
+  expect headings(report) == ["Horizon 1: compared on 20 of 20 targets"]
+  expect errors(report)
+    == [("last value", :value(10.0)), ("zero", :value(10.0)), ("ten", :value(0.0))]
+}
+
+// Periods 2 and 5 are late, period 3 is reported as 0, and periods 1 and 4 are never reported.
+fn stragglers() -> List<Figure> {
+  [
+    on_time(0, 2.0),
+    figure(2, 10, 4.0),
+    figure(2, 20, 7.0),
+    on_time(3, 0.0),
+    figure(3, 20, 5.0),
+    figure(5, 30, -3.0),
+  ]
+}
+
+fn four_ahead(series: Series, truth: Truth) -> Bench {
+  Bench([series], Plan { origins: after([1]), horizons: [1, 2, 3, 4], spans: [Span(1, 4)], truth })
+}
+
+fn truths(bench: Bench) -> List<F64> {
+  bench.targets.filter_map(target => {
+    if target.outcome is :truth(truth) { truth.value } else { none }
+  })
+}
+
+test "a first release is only a made-up zero if nothing was ever reported" {
+  bench = four_ahead(sales(stragglers(), 0, 5), :first_release)
+  expect truths(bench) == [4.0, 0.0, 0.0, -3.0]
+  expect bench.totals[0].outcome == :truth(1.0)
+  expect bench.targets[0].outcome == :truth(figure(2, 10, 4.0))
+}
+
+test "in the other truths, a late period is a zero until its figure comes" {
+  latest = four_ahead(sales(stragglers(), 0, 5), :latest)
+  expect truths(latest) == [7.0, 5.0, 0.0, -3.0] and latest.totals[0].outcome == :truth(9.0)
+
+  earlier = four_ahead(sales(stragglers(), 0, 5), :as_of(day(15)))
+  expect truths(earlier) == [4.0, 0.0, 0.0, 0.0] and earlier.totals[0].outcome == :truth(4.0)
+}
+
+test "a late period is a zero in the history and the scale, and already known, whatever the truth" {
+  plan = Plan { origins: after([2]), horizons: [0], truth: :first_release }
+  var bench = Bench([sales(stragglers(), 0, 5)], plan)
+  bench.run("zero", request => {
+    expect request.history.figures.map(known => known.value) == [2.0, 0.0, 0.0]
+    flat(request, 0.0)
+  })
+
+  expect bench.targets[0].outcome == :already_known and bench.targets[0].scale == :value(1.0)
+}
+
+test "a zero that's written out is a reported figure, and so a first release" {
+  written = Series("sales", stragglers() + [1, 2, 4, 5].map(period => on_time(period, 0.0)))
+  expect written.figures == sales(stragglers(), 0, 5).figures
+  expect truths(four_ahead(written, :first_release)) == [0.0, 0.0, 0.0, 0.0]
 }
