@@ -3,15 +3,17 @@ import ./baselines { Season, last_season }
 import ./forecast {
   Answer, Estimate, Forecast, Horizon, Origin, Reply, Request, answers_for, is_answer_to,
 }
+import ./history { Figure, has_period, is_among }
 import ./plan { Plan, are_asked_by, asks_the_same, is_in_order, is_in_time_order }
 import ./report { Report, is_report_on, report_on }
 import ./series { Replay, Series, is_known_at }
 import ./span { Span }
+import ./stretch { Stretch }
 import ./sums { is_total_answer_to, total_answers_for }
 import ./targets {
   Settled, Target, has_right_outcome, is_at, is_fair, is_scaled_when_known, targets_of,
 }
-import ./totals { Total, is_total_at, is_total_settled }
+import ./totals { Total, is_sum_of, is_total_at, is_total_settled }
 
 // The methods begin with the baselines: "last value", and "last season" if the plan has seasons.
 // The targets and totals are in order of series, then origin, then horizon or span.
@@ -327,7 +329,53 @@ fn ask<E>(request: Request, forecaster: fn(Request) -> Reply fails E) -> Reply f
   forecaster(request)
 }
 
+// In a series with zeros, a period's first release is its first reported figure, however late that
+// came. It's only a made-up zero if nothing was ever reported.
+pub proof fn no_zero_is_released_before_a_report(
+  bench: Bench,
+  index: Size,
+  name: Text,
+  reported: [Figure],
+  stretch: Stretch,
+  due: pure fn(Int) -> Moment,
+) {
+  require bench.plan.truth is :first_release, index < bench.series.size
+  require Series.with_zeros(name, reported, stretch, due) returns series
+    and identical(bench.series[index], series)
+
+  claim every target in bench.targets {
+    if target.series == index and target.outcome is :truth(truth) {
+      is_first_report(truth, reported)
+    }
+  }
+
+  claim every total in bench.totals {
+    if total.series == index and total.outcome is :truth(sum) {
+      any parts: [Figure] {
+        is_sum_of(sum, parts, total.origin, total.span)
+          and every part in parts { is_first_report(part, reported) }
+      }
+    }
+  }
+
+  // Nor does a late period go without a truth.
+  claim every target in bench.targets {
+    if target.series == index and target.outcome is :no_truth {
+      period = target.origin.period + target.horizon
+      not has_period(reported, period) and not (stretch.first <= period <= stretch.last)
+    }
+  }
+}
+
 // The claims above are written in terms of these definitions.
+
+// It's the earliest reported figure of its period, or else a zero for a period that has none.
+spec fn is_first_report(figure: Figure, reported: [Figure]) -> Bool {
+  if not has_period(reported, figure.period) { return identical(figure.value, 0.0) }
+  is_among(figure, reported) and every other in reported {
+    if other.period == figure.period { figure.published <= other.published }
+  }
+}
 
 spec fn are_named_apart(series: [Series]) -> Bool { series.all_distinct(one => one.name) }
 

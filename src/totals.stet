@@ -107,7 +107,7 @@ internal spec fn is_outcome_among(
   }
 }
 
-spec fn is_sum_of(sum: F64, parts: [Figure], origin: Origin, span: Span) -> Bool {
+internal spec fn is_sum_of(sum: F64, parts: [Figure], origin: Origin, span: Span) -> Bool {
   parts.size == span.size()
     and (every place, part in parts { place_in(span, origin, part) == place })
     and identical(sum, parts.sum(part => part.value))

@@ -158,11 +158,16 @@ fn written_out(world: World) -> List<List<Figure>> {
   logs
 }
 
-fn true_value(log: [Figure], period: Int, truth: Truth) -> F64? {
-  versions = log.filter(figure => figure.period == period).sorted_by(figure => figure.published)
+fn versions_of(log: [Figure], period: Int) -> List<Figure> {
+  log.filter(figure => figure.period == period).sorted_by(figure => figure.published)
+}
+
+// `log` has the made-up zeros, and `reported` doesn't.
+fn true_value(log: [Figure], reported: [Figure], period: Int, truth: Truth) -> F64? {
+  versions = versions_of(log, period)
   match truth {
     :latest => versions.last()?.value
-    :first_release => versions.first()?.value
+    :first_release => versions_of(reported, period).first()?.value else versions.first()?.value
     :as_of(moment) => versions.last_where(figure => figure.published <= moment)?.value
   }
 }
@@ -240,16 +245,18 @@ fn Row.forecast(self, method: Int) -> Forecast {
 fn Row.error(self, method: Int) -> F64 { @forecast(method).value - @truth }
 
 // Compares the methods at one horizon, or on the total of several.
-fn model(logs: [List<Figure>], plan: Plan, horizons: [Int]) -> Comparison {
+fn model(world: World, horizons: [Int]) -> Comparison {
+  logs = written_out(world)
+  plan = world.plan
   var origins = plan.origins.sorted_by(origin => (origin.at, origin.period))
   origins.dedup()
   seasons: List<Int> = if plan.season == 1 { [1] } else { [1, plan.season] }
   var rows = List<Row>(), already_known = 0, no_truth = 0
-  for log in logs {
+  for at, log in logs {
     for origin in origins {
       known = known_at(log, origin.at)
       periods = horizons.map(horizon => origin.period + horizon)
-      truths = periods.filter_map(period => true_value(log, period, plan.truth))
+      truths = periods.filter_map(period => true_value(log, world.logs[at], period, plan.truth))
       if known.any(figure => periods.has(figure.period)) {
         already_known += 1
       } else if truths.size == periods.size {
@@ -305,7 +312,7 @@ fn model(logs: [List<Figure>], plan: Plan, horizons: [Int]) -> Comparison {
   }
 }
 
-fn span_model(logs: [List<Figure>], plan: Plan, span: Span) -> SpanComparison {
+fn span_model(world: World, span: Span) -> SpanComparison {
   horizons = [0, 1, 2, 3, 4, 5, 6, 7].filter(horizon => span.first <= horizon <= span.last)
   Comparison {
     targets,
@@ -317,7 +324,7 @@ fn span_model(logs: [List<Figure>], plan: Plan, span: Span) -> SpanComparison {
     ranged,
     scores,
     ..,
-  } = model(logs, plan, horizons)
+  } = model(world, horizons)
 
   SpanComparison {
     horizon: span,
@@ -342,11 +349,10 @@ test "every count and measure agrees with the model" (seed: u32) {
   world = random_world(seed)
   bench = run_package(world)
   horizons = [0, 1, 2, 3, 4, 5].filter(horizon => world.plan.horizons.has(horizon))
-  expect bench.report().comparisons
-    == horizons.map(horizon => model(world.logs, world.plan, [horizon]))
+  expect bench.report().comparisons == horizons.map(horizon => model(world, [horizon]))
   for at, log in world.logs {
     expect bench.report_for("{at}")?.comparisons
-      == horizons.map(horizon => model([log], world.plan, [horizon]))
+      == horizons.map(horizon => model(World { ..world, logs: [log] }, [horizon]))
   }
 }
 
@@ -354,23 +360,22 @@ test "every count and measure of a span agrees with the model" (seed: u32) {
   world = random_world(seed)
   bench = run_package(world)
   spans = all_spans.filter(span => world.plan.spans.has(span))
-  expect bench.report().span_comparisons
-    == spans.map(span => span_model(world.logs, world.plan, span))
+  expect bench.report().span_comparisons == spans.map(span => span_model(world, span))
   for at, log in world.logs {
     expect bench.report_for("{at}")?.span_comparisons
-      == spans.map(span => span_model([log], world.plan, span))
+      == spans.map(span => span_model(World { ..world, logs: [log] }, span))
   }
 }
 
-test "a trial with zeros agrees with the model, given them written out" (seed: u32) {
+test "a trial with zeros agrees with the model" (seed: u32) {
   world = random_world_with_zeros(seed)
   logs = written_out(world)
   bench = run_package(world)
   horizons = [0, 1, 2, 3, 4, 5].filter(horizon => world.plan.horizons.has(horizon))
   spans = all_spans.filter(span => world.plan.spans.has(span))
   report = bench.report()
-  expect report.comparisons == horizons.map(horizon => model(logs, world.plan, [horizon]))
-  expect report.span_comparisons == spans.map(span => span_model(logs, world.plan, span))
+  expect report.comparisons == horizons.map(horizon => model(world, [horizon]))
+  expect report.span_comparisons == spans.map(span => span_model(world, span))
   for at, log in logs {
     expect bench.series[at].figures == log.sorted_by(figure => (figure.published, figure.period))
   }
@@ -453,4 +458,15 @@ test "the random trials with zeros often score one, revise one, and have both ki
   expect worlds.count(world => written_out(world)[0][world.logs[0].size..]
       .any(zero => { world.logs[0].any(figure => figure.period == zero.period) }))
     >= 25
+}
+
+test "the random trials with zeros often score a late figure as a first release" {
+  worlds = List.filled_by(100, seed => random_world_with_zeros(u32(seed)))
+  expect worlds.count(world => {
+    bench = run_package(World { ..world, plan: Plan { ..world.plan, truth: :first_release } })
+    bench.targets.any(target => {
+      target.outcome is :truth(truth)
+        and versions_of(bench.series[target.series].figures, truth.period)[0] != truth
+    })
+  }) >= 25
 }
