@@ -1,7 +1,7 @@
 # Notes
 
 ## Open questions
-- **Is a period whose figure comes late a zero until then?** For now it is: a period of a stretch that has nothing reported when it's due gets its zero, and the late figure revises that. Leaving a gap would tell the forecaster that a sale is going to be reported, against the brief's "only the figures known then". The cost is that such a period's first release is 0, and that it's already known from when it's due. A later due time avoids both.
+None.
 
 ## Rules that must always hold
 1. My forecaster never receives a value or revision published after its starting point.
@@ -18,6 +18,7 @@
 12. Adding a span to a plan changes no other span's or horizon's scores, given the same forecasts for those.
 13. Counting silence as zero loses and changes no reported figure.
 14. No zero is made up outside a series' stretch, or before it's due.
+15. A made-up zero is never the first release of a period that has a reported figure.
 
 ## Other rules
 - The truth is the latest revision by default. A plan may choose the first release, or the latest as of some time.
@@ -28,6 +29,7 @@
 - A series is refused if a value isn't finite, or if a period has two different values with one publication time. An exact repeat is accepted.
 - A stretch covers 1 to 1,000,000 periods, which may be negative, and any other is refused when it's made.
 - A period of a stretch gets a figure of 0, published when it's due, unless it has a figure that was published by that very moment. Due times may be in any order, and periods may share one.
+- Two series are equal if they have the same name and figures, unless a late figure revises a zero that was made up in one and reported in the other.
 - Two series, or two methods, can't share a name. "last value" and "last season" are taken by the baselines that run.
 - A repeated origin or horizon counts once, but two origins that only share a moment both count. A horizon may be 0, for a period that has ended but has no figure yet, and can't be negative.
 - A span covers 2 to 10,000 horizons, none negative, and any other is refused when it's made. Spans may overlap, and a repeated one counts once.

@@ -131,10 +131,11 @@ method      missing  invalid  bias  error  scaled  vs last value  no range   cov
 last value        0        0  6.00   6.00    1.83           1.00         2  undefined  undefined
 ```
 
-A period of the stretch that has nothing reported by the time it's due gets a figure of 0, published at that moment. That's a figure like any other, in histories, truths, totals, baselines and scales. One trial may have series of both kinds.
+A period of the stretch that has nothing reported by the time it's due gets a figure of 0, published at that moment. That's a figure like any other, in histories, truths, totals, baselines and scales, except that it never takes a reported figure's place as the first release. One trial may have series of both kinds.
 - **End the stretch where your log ends,** or the days that you haven't recorded yet will be scored as zeros. Outside it, figures are kept and gaps stay gaps.
 - **A reported figure is kept as it is,** with its revisions. A product that never sold needs no figures.
-- **A figure that's published after it was due revises a zero,** since until then nobody could tell that it was coming. So that period's first release is 0, and it's already known from when it's due. Choose a due time by which your figures are normally in.
+- **A figure that's published after it was due revises a zero,** since until then nobody could tell that it was coming. Until it comes, its period is a zero in histories, in the scale and in a truth as of that time, and it's already known from when it's due. Choose a due time by which your figures are normally in.
+- **A period's first release is its first reported figure,** however late that came, in totals too. It's the made-up zero only if nothing was ever reported. A 0 that you report is a reported figure, and so is each one that you copy into a new series from another's `figures`.
 
 ## The parts
 | Name | What it is |
@@ -180,8 +181,8 @@ The table rounds, and a report's fields don't. A measure whose size is under 0.0
 ## What's proved, and what's tested
 Proved:
 - **What a forecaster knows.** The history in a request holds no value or revision published after the request's starting point. It holds every period that had been published by then, once, in order, and in its latest revision. A run's requests come in order of time, one for each series and origin, and each has the plan's spans and asks for just the horizons that are listed or covered, once each and in ascending order.
-- **The zeros.** A series that's made with zeros has every reported figure, unchanged. Any other figure in it is a 0 for a period of the stretch, published at the moment that it's due, and that period had nothing reported by then. Every period of the stretch has a figure by the time it's due. The other proofs take these zeros as figures like any other.
-- **Zeros and late figures.** Once a period's reported figure is published, no history shows a made-up zero in its place. The zero can still be that period's truth, under `:first_release` or an earlier `:as_of`. For the same stretch and due rule, the zeros that are out by some moment don't depend on anything that's reported later.
+- **The zeros.** A series that's made with zeros has every reported figure, unchanged. Any other figure in it is a 0 for a period of the stretch, published at the moment that it's due, and that period had nothing reported by then. Every period of the stretch has a figure by the time it's due. Apart from first releases, the other proofs take these zeros as figures like any other.
+- **Zeros and late figures.** Once a period's reported figure is published, no history shows a made-up zero in its place. With `:first_release`, the truth of a target, and each part of a total's, is its period's first reported figure, or 0 if it has none. The zero can still be a late period's truth under an earlier `:as_of`. For the same stretch and due rule, the zeros that are out by some moment don't depend on anything that's reported later.
 - **The targets.** A bench has exactly one for each series, origin and horizon that you listed. A target is already known exactly when its period had a figure by its starting point. Otherwise its truth is the revision that the plan asks for, if the series has one. Its scale is unknown exactly when no two periods a season apart had been published by its starting point.
 - **The answers.** A run adds one answer to every target and total, which comes from the request for that series and origin, and it changes nothing else. A method's only forecast for a horizon is taken unchanged, if its numbers are finite and its range isn't backward. With no forecast the answer is missing, and otherwise it's invalid. A run that fails changes nothing.
 - **The report.** `report()` covers every target, and `report_for` just those of the series that you name. At each horizon, the compared targets are exactly those with a truth and a forecast from every method. Every count is exact, and the compared and left-out targets add up to all of them. Each method's bias, absolute error and error against each baseline is taken over all the compared targets and no others. Its scaled error is taken over just the compared targets whose scale is neither zero nor unknown, and the rest are counted. Coverage and width are taken over the compared targets where every method that gives ranges gave one.
@@ -197,7 +198,7 @@ Where the proofs stop:
 - Each comparison is proved to come from its own targets or totals alone. That two whole trials give the same scores, when one has a span more, is only tested.
 - That a bench runs the right baseline under each name, with the plan's season, is only tested. So are the two lines that call your forecaster and pass on what it returns, and which error a refusal gives.
 - The proofs about `run` are checked with the forecasters in this project: the baselines, the demo's and those in test/.
-- That a trial with zeros gives the same report as one with them written out is only tested. So is that the due rule is only asked about the stretch.
+- That a trial with zeros gives the same report as one with them written out, apart from the first releases of late figures, is only tested. So is that the due rule is only asked about the stretch.
 - The measures are proved to be their formulas in F64 arithmetic, added up in the targets' order. Nothing bounds the rounding error.
 - The proofs end at a `Report`'s fields. What's printed is only tested, by examples and on random counts and measures. That includes the rule that coverage only prints as 100.0% if every range held, and as 0.0% if none did. The calendar is only tested too.
 - The claims are about calls that return. Indexes and integer overflow are checked at run time.

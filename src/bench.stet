@@ -11,9 +11,9 @@ import ./span { Span }
 import ./stretch { Stretch }
 import ./sums { is_total_answer_to, total_answers_for }
 import ./targets {
-  Settled, Target, has_right_outcome, is_at, is_fair, is_scaled_when_known, targets_of,
+  Settled, Target, has_right_outcome, is_at, is_fair, is_scaled_when_known, is_truth, targets_of,
 }
-import ./totals { Total, is_sum_of, is_total_at, is_total_settled }
+import ./totals { Total, is_right_total, is_sum_of, is_total_at, is_total_settled }
 
 // The methods begin with the baselines: "last value", and "last season" if the plan has seasons.
 // The targets and totals are in order of series, then origin, then horizon or span.
@@ -350,12 +350,9 @@ pub proof fn no_zero_is_released_before_a_report(
   }
 
   claim every total in bench.totals {
-    if total.series == index and total.outcome is :truth(sum) {
-      any parts: [Figure] {
-        is_sum_of(sum, parts, total.origin, total.span)
-          and every part in parts { is_first_report(part, reported) }
-      }
-    }
+    if total.series == index { adds_up_first_reports(total, reported) }
+  } by {
+    same_parts(total, bench.series[index], reported)
   }
 
   // Nor does a late period go without a truth.
@@ -367,6 +364,15 @@ pub proof fn no_zero_is_released_before_a_report(
   }
 }
 
+proof fn same_parts(total: Total, series: Series, reported: [Figure]) {
+  claim if is_right_total(total.outcome, total.origin, total.span, series, :first_release)
+      and (every figure in series.figures {
+        if is_truth(figure, series, :first_release) { is_first_report(figure, reported) }
+      }) {
+    adds_up_first_reports(total, reported)
+  }
+}
+
 // The claims above are written in terms of these definitions.
 
 // It's the earliest reported figure of its period, or else a zero for a period that has none.
@@ -374,6 +380,16 @@ spec fn is_first_report(figure: Figure, reported: [Figure]) -> Bool {
   if not has_period(reported, figure.period) { return identical(figure.value, 0.0) }
   is_among(figure, reported) and every other in reported {
     if other.period == figure.period { figure.published <= other.published }
+  }
+}
+
+spec fn adds_up_first_reports(total: Total, reported: [Figure]) -> Bool {
+  opaque
+
+  :truth(sum) = total.outcome else return true
+  any parts: [Figure] {
+    is_sum_of(sum, parts, total.origin, total.span)
+      and every part in parts { is_first_report(part, reported) }
   }
 }
 
@@ -407,7 +423,7 @@ spec fn is_laid_out(targets: [Target], series_count: Int, plan: Plan) -> Bool {
 spec fn is_settled(target: Target, series: [Series], plan: Plan) -> Bool {
   series.get(target.series) is some(one)
     and is_fair(target, one.figures)
-    and has_right_outcome(target, one.figures, plan.truth)
+    and has_right_outcome(target, one, plan.truth)
     and is_scaled_when_known(target, one.figures, plan.season)
 }
 
@@ -420,7 +436,7 @@ spec fn are_totals_laid_out(totals: [Total], series_count: Int, plan: Plan) -> B
 }
 
 spec fn is_settled_in(total: Total, series: [Series], plan: Plan) -> Bool {
-  series.get(total.series) is some(one) and is_total_settled(total, one.figures, plan)
+  series.get(total.series) is some(one) and is_total_settled(total, one, plan)
 }
 
 spec fn is_fair_request(request: Request, series: [Series], plan: Plan) -> Bool {

@@ -1,11 +1,19 @@
 // A series with all of its revisions, and the replay of it through time.
 import ./baselines { Season }
-import ./history { Figure, History, has_caught_up_with, has_learned, is_among }
+import ./history { Figure, History, has_caught_up_with, has_learned, has_period, is_among }
 import ./slots { Slots }
 import ./stretch { Stretch, is_due_zero, was_published }
 
-pub type Series { pub readonly name: Text, pub readonly figures: List<Figure> }
+// A stand-in is a made-up zero whose period's figure was reported later. It's among the figures
+// like any other, but it's no first release.
+pub type Series {
+  pub readonly name: Text,
+  pub readonly figures: List<Figure>,
+  stand_ins: Map<Int, Moment> = Map(),  // The period of each one, and when it was published.
+}
   claim is_in_published_order(@figures)
+
+pub Series is Equal
 
 pub type SeriesError = not_finite(Text, Figure) | conflicting(Text, Figure)
 
@@ -25,6 +33,10 @@ pub fn Series.new(take name: Text, figures: [Figure]) -> Series fails SeriesErro
   claim succeeds == is_acceptable(figures)
   claim if succeeds {
     result.name == name and is_permutation(result.figures, figures)
+  }
+
+  claim if succeeds {
+    every figure in result.figures { not result.is_stand_in(figure) }
   }
 
   // One NaN or infinity would spoil every mean that it went into.
@@ -71,7 +83,27 @@ pub fn Series.with_zeros(
     }
   }
 
-  Series(name, reported + stretch.zeros(reported, due))
+  // The stand-ins are just the made-up zeros of periods that have a reported figure.
+  claim if succeeds {
+    every figure in result.figures {
+      result.is_stand_in(figure)
+        == (has_period(reported, figure.period) and not is_among(figure, reported))
+    }
+  }
+
+  zeros = stretch.zeros(reported, due)
+  var series = Series(name, reported + zeros)
+  series.stand_ins = stand_ins_among(zeros, reported)
+  series
+}
+
+fn stand_ins_among(zeros: [Figure], reported: [Figure]) -> Map<Int, Moment> {
+  periods = Set.of(reported.map(figure => figure.period))
+  Map.of(zeros.filter(zero => periods.has(zero.period)), zero => (zero.period, zero.published))
+}
+
+internal fn Series.is_stand_in(self, figure: Figure) -> Bool {
+  @stand_ins.get(figure.period) == figure.published
 }
 
 // Neither of two such figures revises the other, so nothing says which was believed.
@@ -89,12 +121,13 @@ pub fn Series.known_at(self, moment: Moment) -> History {
   replay.history
 }
 
-// Returns each period's figure as it was first published.
+// Returns each period's first reported figure, or its made-up zero if nothing was ever reported.
 internal fn Series.first_releases(self) -> History {
-  claim is_earliest_of(result.figures, @figures)
+  claim is_earliest_of(result.figures, @figures.filter(figure => not @is_stand_in(figure)))
 
   var history = History.empty()
-  in_order = @figures.sorted_by(figure => (figure.period, figure.published))
+  var in_order = @figures.filter(figure => not @is_stand_in(figure))
+  in_order.sort_by(figure => (figure.period, figure.published))
   for done, figure in in_order {
     invariant is_earliest_of(history.figures, in_order[..done])
 

@@ -35,13 +35,13 @@ internal fn targets_of(series: Series, index: Size, plan: Plan) -> Settled {
   claim every target in result.targets { target.series == index and target.answers.is_empty() }
   claim every place, target in result.targets { is_at(target, place, plan) }
   claim every target in result.targets { is_fair(target, series.figures) }
-  claim every target in result.targets { has_right_outcome(target, series.figures, plan.truth) }
+  claim every target in result.targets { has_right_outcome(target, series, plan.truth) }
   claim every target in result.targets { is_scaled_when_known(target, series.figures, plan.season) }
 
   claim result.totals.size == plan.origins.size * plan.spans.size
   claim every total in result.totals { total.series == index and total.answers.is_empty() }
   claim every place, total in result.totals { is_total_at(total, place, plan) }
-  claim every total in result.totals { is_total_settled(total, series.figures, plan) }
+  claim every total in result.totals { is_total_settled(total, series, plan) }
 
   truths = truths_of(series, plan.truth)
   var replay = Replay(series), scale = Scale(plan.season)
@@ -63,13 +63,15 @@ internal fn targets_of(series: Series, index: Size, plan: Plan) -> Settled {
     proof same_pairs(scale.values, replay.history.figures, series.figures, origin.at, plan.season)
     for horizon in plan.horizons {
       outcome = outcome_of(origin.period + horizon, replay.history, truths)
-      targets.push(Target { series: index, origin, horizon, outcome, scale: measure })
+      target = Target { series: index, origin, horizon, outcome, scale: measure }
+      prove has_right_outcome(target, series, plan.truth)
+      targets.push(target)
     }
 
     for span in plan.spans {
       outcome = total_outcome(origin, span, replay.history, truths)
       proof same_outcome(
-        outcome, origin, span, replay.history.figures, truths.figures, series.figures, plan.truth,
+        outcome, origin, span, replay.history.figures, truths.figures, series, plan.truth,
       )
       totals.push(Total { series: index, origin, span, outcome, scale: measure.times(span.size()) })
     }
@@ -79,7 +81,7 @@ internal fn targets_of(series: Series, index: Size, plan: Plan) -> Settled {
 }
 
 fn truths_of(series: Series, truth: Truth) -> History {
-  claim are_truths(result.figures, series.figures, truth)
+  claim are_truths(result.figures, series, truth)
 
   match truth {
     :latest => series.known_at(series.figures.last()?.published else return History.empty())
@@ -126,17 +128,21 @@ internal spec fn is_fair(target: Target, log: [Figure]) -> Bool {
 }
 
 // A target only goes without a truth if its period was already known, or if the log has none.
-internal spec fn has_right_outcome(target: Target, log: [Figure], truth: Truth) -> Bool {
+internal spec fn has_right_outcome(target: Target, series: Series, truth: Truth) -> Bool {
+  log = series.figures
   period = target.origin.period + target.horizon
   was_known = any figure in log {
     figure.period == period and figure.published <= target.origin.at
   }
 
-  can_be_scored = any figure in log { figure.period == period and is_eligible(figure, truth) }
+  can_be_scored = any figure in log {
+    figure.period == period and is_eligible(figure, series, truth)
+  }
+
   match target.outcome {
     :already_known => was_known
     :no_truth => not was_known and not can_be_scored
-    :truth(figure) => not was_known and figure.period == period and is_truth(figure, log, truth)
+    :truth(figure) => not was_known and figure.period == period and is_truth(figure, series, truth)
   }
 }
 
@@ -155,14 +161,19 @@ internal spec fn had_pair(log: [Figure], moment: Moment, season: Int) -> Bool {
   }
 }
 
-internal spec fn is_eligible(figure: Figure, truth: Truth) -> Bool {
-  if truth is :as_of(moment) { figure.published <= moment } else { true }
+internal spec fn is_eligible(figure: Figure, series: Series, truth: Truth) -> Bool {
+  match truth {
+    :latest => true
+    :first_release => not series.is_stand_in(figure)
+    :as_of(moment) => figure.published <= moment
+  }
 }
 
 // Whether this is the revision of its period that the plan asks for.
-internal spec fn is_truth(figure: Figure, log: [Figure], truth: Truth) -> Bool {
-  is_among(figure, log) and is_eligible(figure, truth) and every other in log {
-    if other.period == figure.period and is_eligible(other, truth) {
+internal spec fn is_truth(figure: Figure, series: Series, truth: Truth) -> Bool {
+  log = series.figures
+  is_among(figure, log) and is_eligible(figure, series, truth) and every other in log {
+    if other.period == figure.period and is_eligible(other, series, truth) {
       if truth is :first_release {
         figure.published <= other.published
       } else {
@@ -172,9 +183,9 @@ internal spec fn is_truth(figure: Figure, log: [Figure], truth: Truth) -> Bool {
   }
 }
 
-internal spec fn are_truths(truths: [Figure], log: [Figure], truth: Truth) -> Bool {
-  (every figure in truths { is_truth(figure, log, truth) }) and every figure in log {
-    if is_eligible(figure, truth) {
+internal spec fn are_truths(truths: [Figure], series: Series, truth: Truth) -> Bool {
+  (every figure in truths { is_truth(figure, series, truth) }) and every figure in series.figures {
+    if is_eligible(figure, series, truth) {
       any one in truths { one.period == figure.period }
     }
   }

@@ -3,7 +3,7 @@ import ./forecast { Answer, Estimate, Origin }
 import ./history { Figure, History, is_among }
 import ./measure { Measure }
 import ./plan { Plan, Truth }
-import ./series { is_known_at }
+import ./series { Series, is_known_at }
 import ./span { Span }
 import ./targets { Outcome, are_truths, had_pair, is_eligible, is_truth, outcome_of }
 
@@ -67,24 +67,24 @@ internal spec fn is_right_total(
   outcome: Outcome<F64>,
   origin: Origin,
   span: Span,
-  log: [Figure],
+  series: Series,
   truth: Truth,
 ) -> Bool {
   opaque
 
-  was_known = any figure in log {
+  was_known = any figure in series.figures {
     is_covered(figure, origin, span) and figure.published <= origin.at
   }
 
   match outcome {
     :already_known => was_known
     :no_truth => not was_known and any place in 0..span.size() {
-      every figure in log {
-        place_in(span, origin, figure) != place or not is_eligible(figure, truth)
+      every figure in series.figures {
+        place_in(span, origin, figure) != place or not is_eligible(figure, series, truth)
       }
     }
     :truth(sum) => not was_known and any parts: [Figure] {
-      is_sum_of(sum, parts, origin, span) and every part in parts { is_truth(part, log, truth) }
+      is_sum_of(sum, parts, origin, span) and every part in parts { is_truth(part, series, truth) }
     }
   }
 }
@@ -135,9 +135,9 @@ spec fn place_in(span: Span, origin: Origin, figure: Figure) -> Int {
 }
 
 // It has the right outcome, and a scale exactly when a target from its origin would.
-internal spec fn is_total_settled(total: Total, log: [Figure], plan: Plan) -> Bool {
-  is_right_total(total.outcome, total.origin, total.span, log, plan.truth)
-    and (total.scale is not :undefined) == had_pair(log, total.origin.at, plan.season)
+internal spec fn is_total_settled(total: Total, series: Series, plan: Plan) -> Bool {
+  is_right_total(total.outcome, total.origin, total.span, series, plan.truth)
+    and (total.scale is not :undefined) == had_pair(series.figures, total.origin.at, plan.season)
 }
 
 internal proof fn same_outcome(
@@ -146,11 +146,11 @@ internal proof fn same_outcome(
   span: Span,
   known: [Figure],
   truths: [Figure],
-  log: [Figure],
+  series: Series,
   truth: Truth,
 ) {
-  require is_known_at(known, log, origin.at), are_truths(truths, log, truth)
+  require is_known_at(known, series.figures, origin.at), are_truths(truths, series, truth)
   require is_outcome_among(outcome, origin, span, known, truths)
 
-  claim is_right_total(outcome, origin, span, log, truth)
+  claim is_right_total(outcome, origin, span, series, truth)
 }

@@ -461,7 +461,7 @@ test "the random trials with zeros often score one, revise one, and have both ki
 }
 
 test "the random trials with zeros often score a late figure as a first release" {
-  worlds = List.filled_by(100, seed => random_world_with_zeros(u32(seed)))
+  worlds = List.filled_by(200, seed => random_world_with_zeros(u32(seed)))
   expect worlds.count(world => {
     bench = run_package(World { ..world, plan: Plan { ..world.plan, truth: :first_release } })
     bench.targets.any(target => {
