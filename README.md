@@ -134,7 +134,11 @@ last value        0        0  6.00   6.00    1.83           1.00         2  unde
 A period of the stretch that has nothing reported by the time it's due gets a figure of 0, published at that moment. That's a figure like any other, in histories, truths, totals, baselines and scales, except that it never takes a reported figure's place as the first release. One trial may have series of both kinds.
 - **End the stretch where your log ends,** or the days that you haven't recorded yet will be scored as zeros. Outside it, figures are kept and gaps stay gaps.
 - **A reported figure is kept as it is,** with its revisions. A product that never sold needs no figures.
-- **A figure that's published after it was due revises a zero,** since until then nobody could tell that it was coming. Until it comes, its period is a zero in histories, in the scale and in a truth as of that time, and it's already known from when it's due. Choose a due time by which your figures are normally in.
+- **A figure that's published after it was due revises a zero,** since until then nobody could tell that it was coming. Until it comes, its period is a zero in histories, in the scale and in a truth as of that time, and it's already known from when it's due.
+- **Choose a due time by which your figures are normally in, but don't start between a period's sales and its due time.** That favors zero. A figure is known from its publication, whenever it's due, so at such a starting point a period with a sale is already known, and only the quiet ones are scored. The same goes for a total that covers the period.
+  - **When it happens.** Say that sales are published at 22:00, and a day is due at 06:00 the next morning. Starting points at midnight, such as those of `Calendar.daily.origins`, then meet it at horizon 0. If each row is published at the start of its own day, they meet it at horizon 1 too.
+  - **How it shows.** The heading has some of the targets as already known, and the rest as compared: `compared on 10 of 20 targets (10 already known)`. If every other day sold 10, "always zero" then has error 0, though over all the days it ties with "always ten".
+  - **How to avoid it.** Publish each sale when its period is due, if it came earlier, as the example above does. Or else only score horizons and spans whose periods can't have a sale out by the starting point.
 - **A period's first release is its first reported figure,** however late that came, in totals too. It's the made-up zero only if nothing was ever reported. A 0 that you report is a reported figure, and so is each one that you copy into a new series from another's `figures`.
 
 ## The parts

@@ -253,3 +253,34 @@ test "a zero that's written out is a reported figure, and so a first release" {
   expect written.figures == sales(stragglers(), 0, 5).figures
   expect truths(four_ahead(written, :first_release)) == [0.0, 0.0, 0.0, 0.0]
 }
+
+// Every other day sells 10, and a day is due at 06:00 the next morning.
+fn alternating(published: fn(Int) -> Moment) -> Series {
+  reported =
+    List.filled_by(15, n => Figure { period: 2 * n, published: published(2 * n), value: 10.0 })
+  Series.with_zeros("sales", reported, Stretch(0, 29), next_morning)
+}
+
+fn next_morning(period: Int) -> Moment { next_day(period) + 6h }
+
+// README.md gives this limit. The sales come at 22:00, or at the start of their own day.
+test "a starting point between a period's sales and its due time leaves only zeros to score" {
+  (time_of_day, horizon) = each((22h, Horizon(0)), (0h, Horizon(1)))
+  report = zero_against_ten(alternating(period => day(period) + time_of_day), horizon)
+  expect headings(report) == ["Horizon {horizon}: compared on 10 of 20 targets (10 already known)"]
+  expect errors(report)[1..] == [("zero", :value(0.0)), ("ten", :value(10.0))]
+}
+
+test "with each sale published when it's due, every day is scored" {
+  horizon = each(Horizon(0), Horizon(1))
+  report = zero_against_ten(alternating(next_morning), horizon)
+  expect headings(report) == ["Horizon {horizon}: compared on 20 of 20 targets"]
+  expect errors(report)[1..] == [("zero", :value(5.0)), ("ten", :value(5.0))]
+}
+
+test "so is every day at a horizon whose sales can't be out yet" {
+  (time_of_day, horizon) = each((22h, Horizon(1)), (0h, Horizon(2)))
+  report = zero_against_ten(alternating(period => day(period) + time_of_day), horizon)
+  expect headings(report) == ["Horizon {horizon}: compared on 20 of 20 targets"]
+  expect errors(report)[1..] == [("zero", :value(5.0)), ("ten", :value(5.0))]
+}
