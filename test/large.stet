@@ -1,5 +1,5 @@
 // Runs trials of a realistic size, and checks their reports and how long they take.
-import backtest { Bench, Figure, Forecast, Horizon, Origin, Plan, Series, Span, Stretch }
+import backtest { Bench, Figure, Forecast, Horizon, Origin, Plan, Score, Series, Span, Stretch }
 import tasks
 
 // This is six times what the slowest trial should take, to allow for a slow machine.
@@ -150,6 +150,43 @@ fn are_zeros_as_cheap_as_written_ones(title: Str, count: Size, size: Size) -> Bo
   true
 }
 
+fn is_quick<E: Copy>(title: Str, trial: fn() fails E) -> Bool {
+  start = Clock.monotonic()
+  tasks.isolated(limits: limits, () => trial()) catch tasks.StopReport(stop) {
+    Console.print("{title}: {stop}")
+    return false
+  }
+
+  Console.print("{title}: {Clock.monotonic() - start}")
+  true
+}
+
+// The load is forecast to be the weather of the origin's period, which is the same as its last
+// value until it's revised, a day later.
+fn forecast_from_weather(is_revised: Bool) {
+  figures = List.filled_by(87_600, period => {
+    Figure { period, published: hour(period + 1), value: F64(period % 100) }
+  })
+
+  revisions =
+    figures.map(first => Figure { ..first, published: first.published + 24h, value: 1000.0 })
+  weather = Series("weather", if is_revised { figures + revisions } else { figures })
+  var bench =
+    Bench([Series("load", figures)], Plan { origins: hourly(1, 87_600).origins, horizons: [1] })
+  bench.run("weather", request => {
+    value = weather.known_at(request.origin.at).get(request.origin.period) else return []
+    [Forecast { horizon: 1, value }]
+  })
+
+  report = bench.report()
+  is_right = report.comparisons[0].compared == 87_599
+    and report.comparisons[0].scores is [last, own]
+    and Score { ..own, method: last.method } == last
+    and own.absolute_error is :value(error)
+    and error.to_fixed(2) == "1.98"
+  if not is_right { panic("the report is wrong:\n{report}") }
+}
+
 fn main() -> u8 {
   at_once = backfilled(175_200, _ => 175_150)
   by_the_day = backfilled(175_200, period => 175_200 - period / 24 * 24)
@@ -166,6 +203,8 @@ fn main() -> u8 {
     is_span_as_cheap_as_its_horizons(),
     are_zeros_as_cheap_as_written_ones("1,000 slow sellers", 1000, 730),
     are_zeros_as_cheap_as_written_ones("the longest stretch", 1, 1_000_000),
+    is_quick("reading the weather", () => forecast_from_weather(false)),
+    is_quick("reading revised weather", () => forecast_from_weather(true)),
   ]
 
   if results.has(false) { 1 } else { 0 }
