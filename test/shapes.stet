@@ -1,6 +1,6 @@
 // A trial's cost should follow from how many figures and targets it has, whatever its shape. This
 // runs every mix of the shapes below at one size, and none may take far longer than a plain one.
-import backtest { Bench, Figure, Horizon, Origin, Plan, Series, Span, last_season }
+import backtest { Bench, Figure, Forecast, Horizon, Origin, Plan, Series, Span, last_season }
 import tasks
 
 const size = 100_000  // Both the periods and the targets, over all the series.
@@ -18,7 +18,10 @@ type Timing = prompt | all_at_first | backfill_forward | backfill_backward | far
 // What the targets are spread over. With spans, each horizon starts one of the shortest.
 type Spread = origins | horizons | spans | series
 
-data Shape { gaps: Gaps, timing: Timing, spread: Spread }
+// What the forecaster does.
+type Method = plan_season | second_series
+
+data Shape { gaps: Gaps, timing: Timing, spread: Spread, method: Method = :plan_season }
 
 fn hour(number: Int) -> Moment { Moment.epoch() + 1h * number }
 
@@ -43,6 +46,19 @@ fn Timing.hour_of(self, period: Int, length: Int) -> Int {
     :far_end_first if period >= length - season => 0
     else => period + 1
   }
+}
+
+// The second series has the same figures, and a period -1 that's revised every hour. From each
+// origin this reads that period, an old one, the latest and one that's still to come.
+fn read_second_series(edit bench: Bench, figures: [Figure]) {
+  revisions = List.filled_by(size, n => Figure { period: -1, published: hour(n), value: F64(n) })
+  second = Series("second", figures + revisions)
+  bench.run("reading a second series", request => {
+    Origin { at, period } = request.origin
+    values = [-1, period / 2, period, period + 1].filter_map(one => second.known_at(at).get(one))
+    if values.first() != F64(period + 1) { panic("it read {values} at {at}") }
+    [Forecast { horizon: 1, value: values.sum() }]
+  })
 }
 
 fn run_trial(shape: Shape) {
@@ -71,7 +87,11 @@ fn run_trial(shape: Shape) {
   }
 
   var bench = Bench(List.filled_by(series_count, n => Series(n.zero_pad(6), figures)), plan)
-  bench.run("built on a baseline", request => last_season(request, season))
+  match shape.method {
+    :plan_season => bench.run("built on a baseline", request => last_season(request, season))
+    :second_series => read_second_series(edit bench, figures)
+  }
+
   report = bench.report()
   pooled = report.comparisons.sum(comparison => comparison.targets)
     + report.span_comparisons.sum(comparison => comparison.targets)
@@ -84,8 +104,9 @@ fn all_shapes() -> List<Shape> {
   var shapes: List<Shape> = [Shape { gaps: :no_gaps, timing: :prompt, spread: :series }]
   for gaps in Gaps.all {
     for timing in Timing.all {
-      for spread in [Spread.origins, :horizons, :spans] {
-        shapes.push(Shape { gaps, timing, spread })
+      for spread in [Spread.horizons, :spans] { shapes.push(Shape { gaps, timing, spread }) }
+      for method in Method.all {
+        shapes.push(Shape { gaps, timing, spread: :origins, method })
       }
     }
   }
