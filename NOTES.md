@@ -19,6 +19,7 @@ None.
 13. Counting silence as zero loses and changes no reported figure.
 14. No zero is made up outside a series' stretch, or before it's due.
 15. A made-up zero is never the first release of a period that has a reported figure.
+16. However I read a series as of some moment, I get each period's latest revision by then, and nothing published later.
 
 ## Other rules
 - The truth is the latest revision by default. A plan may choose the first release, or the latest as of some time.

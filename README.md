@@ -141,13 +141,54 @@ A period of the stretch that has nothing reported by the time it's due gets a fi
   - **How to avoid it.** Publish each sale when its period is due, if it came earlier, as the example above does. Or else only score horizons and spans whose periods can't have a sale out by the starting point.
 - **A period's first release is its first reported figure,** however late that came, in totals too. It's the made-up zero only if nothing was ever reported. A 0 that you report is a reported figure, and so is each one that you copy into a new series from another's `figures`.
 
+## Reading a second series
+To forecast one series from another, such as load from weather, make a `Lookup` of the other, and ask it for a period as of the request's starting point.
+
+```stet
+import scope/backtest { Bench, Figure, Forecast, Lookup, Origin, Plan, Series }
+
+fn hour(number: Int) -> Moment { Moment.epoch() + 1h * number }
+
+fn hourly(name: Str, values: [F64]) -> Series {
+  Series(name, List.filled_by(values.size, period => {
+    Figure { period, published: hour(period + 1), value: values[period] }
+  }))
+}
+
+fn main() {
+  load = hourly("load", [50.0, 40.0, 62.0, 48.0])
+  origins = [1, 2].map(period => Origin { at: hour(period + 1), period })
+  var bench = Bench([load], Plan { origins, horizons: [1] })
+
+  // Make it once, and not inside the forecaster.
+  weather = Lookup(hourly("weather", [4.0, 6.0, 5.0, 7.0]))
+  bench.run("from weather", request => {
+    degrees = weather.get(request.origin.period, request.origin.at) else return []
+    [Forecast { horizon: 1, value: 10.0 * degrees }]
+  })
+
+  Console.print("{bench.report()}")
+}
+```
+```text
+Horizon 1: compared on 2 of 2 targets
+method        missing  invalid   bias  error  scaled  vs last value  no range   coverage      width
+last value          0        0  -4.00  18.00    1.54           1.00         2  undefined  undefined
+from weather        0        0   0.00   2.00    0.16           0.11         2  undefined  undefined
+```
+
+`Lookup(series).get(period, moment)` has the same answer as `series.known_at(moment).get(period)`. But `known_at` replays the series from its start on every call. Calling it at every starting point takes a second for one year of hours, and two minutes for ten. With a `Lookup`, that ten-year trial takes under a second, even with revisions.
+
+A `Lookup` holds the whole series, and answers for any moment that you give it. So give it `request.origin.at`, or your forecaster may see the future.
+
 ## The parts
 | Name | What it is |
 |-|-|
 | `Figure` | A period's value, and when it was published. A revision is another figure for the same period. Periods are consecutive whole numbers. |
-| `Series(name, figures)` | All the figures, in any order. `known_at(moment)` returns the `History` as it stood then. |
+| `Series(name, figures)` | All the figures, in any order. `known_at(moment)` returns the `History` as it stood then, and replays the series each time to make it. |
 | `Series.with_zeros(name, figures, stretch, due)` | The same, with a figure of 0 for each period of the stretch that has none by `due(period)`. The rule is a function or closure with no effects, and is only asked about the stretch's periods. |
 | `Stretch(first, last)` | The periods from one to the other, both included. They may be negative. It fails with a `StretchError` unless there are 1 to 1,000,000 of them. |
+| `Lookup(series)` | A copy of a series that's quick to read. `get(period, moment)` returns the period's value as it stood then, or none if it wasn't known yet. The moments may be in any order. |
 | `Origin` | A starting point: a moment `at`, and the `period` that horizons count from. |
 | `Calendar` | Makes periods and origins from UTC dates, from `hourly` to `yearly`. `origins(first, last, step)` starts at the first moment of each period, and `origin(date, hour)` later in one. Either way, horizon 1 is the period that's under way. |
 | `Span(first, last)` | The horizons from one to the other, both included. It fails unless there are 2 to 10,000 of them, none negative. |
@@ -185,6 +226,7 @@ The table rounds, and a report's fields don't. A measure whose size is under 0.0
 ## What's proved, and what's tested
 Proved:
 - **What a forecaster knows.** The history in a request holds no value or revision published after the request's starting point. It holds every period that had been published by then, once, in order, and in its latest revision. A run's requests come in order of time, one for each series and origin, and each has the plan's spans and asks for just the horizons that are listed or covered, once each and in ascending order.
+- **Reading a series as of a moment.** `known_at` and a `Lookup` each give a period's latest revision by then, and nothing published later. They only leave out a period that had no figure yet.
 - **The zeros.** A series that's made with zeros has every reported figure, unchanged. Any other figure in it is a 0 for a period of the stretch, published at the moment that it's due, and that period had nothing reported by then. Every period of the stretch has a figure by the time it's due. Apart from first releases, the other proofs take these zeros as figures like any other.
 - **Zeros and late figures.** Once a period's reported figure is published, no history shows a made-up zero in its place. With `:first_release`, the truth of a target, and each part of a total's, is its period's first reported figure, or 0 if it has none. The zero can still be a late period's truth under an earlier `:as_of`. For the same stretch and due rule, the zeros that are out by some moment don't depend on anything that's reported later.
 - **The targets.** A bench has exactly one for each series, origin and horizon that you listed. A target is already known exactly when its period had a figure by its starting point. Otherwise its truth is the revision that the plan asks for, if the series has one. Its scale is unknown exactly when no two periods a season apart had been published by its starting point.
@@ -212,6 +254,7 @@ Whole trials are also tested against a plain model. The random series have gaps,
 ## Speed
 A trial of half a million targets takes about a second and 250 MB. test/large.stet times ones such as ten years of hourly figures from every hour, and test/shapes.stet checks that no mix of gaps, publication times and horizons takes far longer than a plain trial. A span costs less than listing its horizons: 28 days from 52 starting points for 1,000 series take under a second. Spans that overlap are each added up separately. A series with zeros stores each one, so it costs about what it would with them written out: the longest stretch takes about half a second. Nothing about speed is proved.
 
-Two things still cost more as a history grows:
+Three things still cost more as a history grows:
+- Each call of `known_at` replays the series from its start, so a forecaster that calls it at every origin takes two minutes on ten years of hours. Use a `Lookup` there.
 - An origin at which old periods have turned up copies all the later ones. Ten years of hours that are backfilled a day at a time take about two seconds, and an hour at a time would take far longer.
 - If your forecaster calls `last_season` with a season other than the plan's, it goes back one season at a time until it finds a figure.

@@ -8,6 +8,7 @@ import ./src/bench
 import ./src/calendar
 import ./src/forecast
 import ./src/history
+import ./src/lookup
 import ./src/measure
 import ./src/plan
 import ./src/report
@@ -22,6 +23,7 @@ pub type Figure = history.Figure
 pub type History = history.History
 pub type Series = series.Series
 pub type SeriesError = series.SeriesError
+pub type Lookup = lookup.Lookup
 pub type Stretch = stretch.Stretch
 pub type StretchError = stretch.StretchError
 

@@ -111,7 +111,8 @@ fn is_conflict(a: Figure, b: Figure) -> Bool {
   a.period == b.period and a.published == b.published and a.value != b.value
 }
 
-// Returns the latest revision of each period that was published at or before `moment`.
+// Returns the latest revision of each period that was published at or before `moment`. Each call
+// replays the series from its start, so to read a few periods at every origin, use a Lookup.
 pub fn Series.known_at(self, moment: Moment) -> History {
   claim every known in result.figures { known.published <= moment }
   claim is_known_at(result.figures, @figures, moment)

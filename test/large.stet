@@ -1,5 +1,7 @@
 // Runs trials of a realistic size, and checks their reports and how long they take.
-import backtest { Bench, Figure, Forecast, Horizon, Origin, Plan, Score, Series, Span, Stretch }
+import backtest {
+  Bench, Figure, Forecast, Horizon, Lookup, Origin, Plan, Score, Series, Span, Stretch,
+}
 import tasks
 
 // This is six times what the slowest trial should take, to allow for a slow machine.
@@ -170,11 +172,11 @@ fn forecast_from_weather(is_revised: Bool) {
 
   revisions =
     figures.map(first => Figure { ..first, published: first.published + 24h, value: 1000.0 })
-  weather = Series("weather", if is_revised { figures + revisions } else { figures })
+  weather = Lookup(Series("weather", if is_revised { figures + revisions } else { figures }))
   var bench =
     Bench([Series("load", figures)], Plan { origins: hourly(1, 87_600).origins, horizons: [1] })
   bench.run("weather", request => {
-    value = weather.known_at(request.origin.at).get(request.origin.period) else return []
+    value = weather.get(request.origin.period, request.origin.at) else return []
     [Forecast { horizon: 1, value }]
   })
 

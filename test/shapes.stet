@@ -1,6 +1,8 @@
 // A trial's cost should follow from how many figures and targets it has, whatever its shape. This
 // runs every mix of the shapes below at one size, and none may take far longer than a plain one.
-import backtest { Bench, Figure, Forecast, Horizon, Origin, Plan, Series, Span, last_season }
+import backtest {
+  Bench, Figure, Forecast, Horizon, Lookup, Origin, Plan, Series, Span, last_season,
+}
 import tasks
 
 const size = 100_000  // Both the periods and the targets, over all the series.
@@ -52,10 +54,10 @@ fn Timing.hour_of(self, period: Int, length: Int) -> Int {
 // origin this reads that period, an old one, the latest and one that's still to come.
 fn read_second_series(edit bench: Bench, figures: [Figure]) {
   revisions = List.filled_by(size, n => Figure { period: -1, published: hour(n), value: F64(n) })
-  second = Series("second", figures + revisions)
+  second = Lookup(Series("second", figures + revisions))
   bench.run("reading a second series", request => {
     Origin { at, period } = request.origin
-    values = [-1, period / 2, period, period + 1].filter_map(one => second.known_at(at).get(one))
+    values = [-1, period / 2, period, period + 1].filter_map(one => second.get(one, at))
     if values.first() != F64(period + 1) { panic("it read {values} at {at}") }
     [Forecast { horizon: 1, value: values.sum() }]
   })

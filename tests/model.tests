@@ -1,8 +1,8 @@
 // Compares the package with a slow, plain model, on small and messy trials. The model is written
 // from SPEC.md and NOTES.md, and calls none of the package's functions.
 import backtest {
-  Answer, Bench, Comparison, Figure, Forecast, Horizon, Measure, Origin, Plan, Range, Reply, Score,
-  Series, Span, SpanComparison, Stretch, TotalForecast, Truth,
+  Answer, Bench, Comparison, Figure, Forecast, Horizon, Lookup, Measure, Origin, Plan, Range, Reply,
+  Score, Series, Span, SpanComparison, Stretch, TotalForecast, Truth,
 }
 import random
 
@@ -378,6 +378,22 @@ test "a trial with zeros agrees with the model" (seed: u32) {
   expect report.span_comparisons == spans.map(span => span_model(world, span))
   for at, log in logs {
     expect bench.series[at].figures == log.sorted_by(figure => (figure.published, figure.period))
+  }
+}
+
+test "both ways of reading a series as of a moment agree with the model" (seed: u32) {
+  world = random_world_with_zeros(seed)
+  logs = written_out(world)
+  for at, series in series_of(world) {
+    lookup = Lookup(series)
+    for number in reverse -10..30 {
+      known = known_at(logs[at], day(number))
+      expect series.known_at(day(number)).figures == known
+      for period in -10..30 {
+        expect lookup.get(period, day(number))
+          == known.first_where(figure => figure.period == period)?.value
+      }
+    }
   }
 }
 
