@@ -1,6 +1,7 @@
 // Runs trials of a realistic size, and checks their reports and how long they take.
 import backtest {
-  Bench, Figure, Forecast, Horizon, Lookup, Origin, Plan, Score, Series, Span, Stretch,
+  Answer, Bench, Figure, Forecast, Horizon, Lookup, Origin, Plan, Score, Season, Series, Span,
+  Stretch, last_season,
 }
 import tasks
 
@@ -189,6 +190,24 @@ fn forecast_from_weather(is_revised: Bool) {
   if not is_right { panic("the report is wrong:\n{report}") }
 }
 
+// The forecaster calls the baseline with a season of its own. No horizon is beyond that season, so
+// an open hour repeats the one a season before it, and a closed hour has no forecast.
+fn repeat_office_hours(season: Season, planned: Season) {
+  horizons = List.filled_by(24, n => Horizon(n + 1))
+  var bench = Bench([office(87_600)], Plan { ..hourly(1, 87_600), horizons, season: planned })
+  bench.run("same hour", request => last_season(request, season))
+  for target in bench.targets {
+    period = target.origin.period + target.horizon - season
+    expected: Answer = if period >= 0 and 9 <= period % 24 < 17 {
+      :given(Forecast { horizon: target.horizon, value: F64(period) })
+    } else {
+      :missing
+    }
+
+    if target.answers.last() != expected { panic("the forecast from {target.origin} is wrong") }
+  }
+}
+
 fn main() -> u8 {
   at_once = backfilled(175_200, _ => 175_150)
   by_the_day = backfilled(175_200, period => 175_200 - period / 24 * 24)
@@ -207,6 +226,10 @@ fn main() -> u8 {
     are_zeros_as_cheap_as_written_ones("the longest stretch", 1, 1_000_000),
     is_quick("reading the weather", () => forecast_from_weather(false)),
     is_quick("reading revised weather", () => forecast_from_weather(true)),
+    is_quick("yesterday in a daily plan", () => repeat_office_hours(24, 24)),
+    is_quick("yesterday in a weekly plan", () => repeat_office_hours(24, 168)),
+    is_quick("last week in a daily plan", () => repeat_office_hours(168, 24)),
+    is_quick("last week in a weekly plan", () => repeat_office_hours(168, 168)),
   ]
 
   if results.has(false) { 1 } else { 0 }
