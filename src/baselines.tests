@@ -1,3 +1,4 @@
+import random
 import ./forecast { Horizon, Origin }
 import ./samples { day, figure }
 import ./series { Replay, Series }
@@ -50,4 +51,25 @@ fn agrees_with_plain_search(periods: [Int], target: Int, season: Season) -> Bool
 
 test "it agrees with a plain search" (periods: List<Int>, target: Int, season: Season) {
   expect agrees_with_plain_search(periods, target, season)
+}
+
+// Most slots of some short cycle are empty, but for a few strays, so the search has far to go.
+test "it agrees with a plain search across empty slots, for every pair of seasons" (seed: u32) {
+  var rng = random.new(seed), periods = List<Int>()
+  is_open = List.filled_by(2 + rng.below(7), _ => rng.chance(0.4))
+  for period in -150..150 {
+    if is_open[period.floor_mod(is_open.size)] != rng.chance(0.03) { periods.push(period) }
+  }
+
+  series = series_of(periods)
+  for indexed in 1..=12 {
+    var replay = Replay(series, indexed)
+    _ = replay.advance(day(0))
+    for season in 1..=12 {
+      target = rng.below(320) - 160
+      plain = periods.last_where(period => period < target and (target - period) % season == 0)
+      expect value_seasons_before(replay.history, replay.slots, target, season)
+        == plain.map(n => F64(n))
+    }
+  }
 }

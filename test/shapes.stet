@@ -1,7 +1,7 @@
 // A trial's cost should follow from how many figures and targets it has, whatever its shape. This
 // runs every mix of the shapes below at one size, and none may take far longer than a plain one.
 import backtest {
-  Bench, Figure, Forecast, Horizon, Lookup, Origin, Plan, Series, Span, last_season,
+  Bench, Figure, Forecast, Horizon, Lookup, Origin, Plan, Season, Series, Span, last_season,
 }
 import tasks
 
@@ -20,8 +20,18 @@ type Timing = prompt | all_at_first | backfill_forward | backfill_backward | far
 // What the targets are spread over. With spans, each horizon starts one of the shortest.
 type Spread = origins | horizons | spans | series
 
-// What the forecaster does.
-type Method = plan_season | second_series
+// The forecaster calls the baseline with the plan's season or a related one, or reads a series.
+type Method = plan_season | shorter_season | longer_season | overlapping_season | second_series
+
+// Returns the plan's season, and the one that the baseline is called with.
+fn Method.seasons(self) -> (Season, Season) {
+  match self {
+    :plan_season | :second_series => (season, season)
+    :shorter_season => (4 * season, season)
+    :longer_season => (season, 2 * season)
+    :overlapping_season => (3 * season, 2 * season)
+  }
+}
 
 data Shape { gaps: Gaps, timing: Timing, spread: Spread, method: Method = :plan_season }
 
@@ -82,16 +92,17 @@ fn run_trial(shape: Shape) {
   })
 
   horizons = List.filled_by(horizon_count, n => Horizon(n + 1))
+  (planned, called) = shape.method.seasons()
   plan = if shape.spread is :spans {
-    Plan { origins, spans: horizons.map(first => Span { first, last: first + 1 }), season }
+    Plan { origins, spans: horizons.map(first => Span { first, last: first + 1 }), season: planned }
   } else {
-    Plan { origins, horizons, season }
+    Plan { origins, horizons, season: planned }
   }
 
   var bench = Bench(List.filled_by(series_count, n => Series(n.zero_pad(6), figures)), plan)
   match shape.method {
-    :plan_season => bench.run("built on a baseline", request => last_season(request, season))
     :second_series => read_second_series(edit bench, figures)
+    else => bench.run("built on a baseline", request => last_season(request, called))
   }
 
   report = bench.report()
