@@ -252,9 +252,18 @@ Where the proofs stop:
 Whole trials are also tested against a plain model. The random series have gaps, late figures and revisions, values that are negative, tiny or huge, and stretches of zeros, and the methods give every kind of unusable answer, for horizons and for spans.
 
 ## Speed
-A trial of half a million targets takes about a second and 250 MB. test/large.stet times ones such as ten years of hourly figures from every hour, and test/shapes.stet checks that no mix of gaps, publication times and horizons takes far longer than a plain trial. A span costs less than listing its horizons: 28 days from 52 starting points for 1,000 series take under a second. Spans that overlap are each added up separately. A series with zeros stores each one, so it costs about what it would with them written out: the longest stretch takes about half a second. Nothing about speed is proved.
+A trial of half a million targets takes about a second and 250 MB. test/large.stet times ones such as ten years of hourly figures from every hour, and test/shapes.stet checks that no mix of gaps, publication times and horizons takes far longer than a plain trial, even with a `Lookup` or a season that's related to the plan's. A span costs less than listing its horizons: 28 days from 52 starting points for 1,000 series take under a second. Spans that overlap are each added up separately. A series with zeros stores each one, so it costs about what it would with them written out: the longest stretch takes about half a second. Nothing about speed is proved.
 
 Three things still cost more as a history grows:
 - Each call of `known_at` replays the series from its start, so a forecaster that calls it at every origin takes two minutes on ten years of hours. Use a `Lookup` there.
 - An origin at which old periods have turned up copies all the later ones. Ten years of hours that are backfilled a day at a time take about two seconds, and an hour at a time would take far longer.
-- If your forecaster calls `last_season` with a season other than the plan's, it goes back one season at a time until it finds a figure.
+- If your forecaster calls `last_season` with a season other than the plan's, **some pairs of seasons can take minutes.** That's only where a place in your season, such as 03:00 or Sunday, goes without a figure for a long time. The times below are for ten years of hours, with 24 horizons from every hour.
+
+| The season that you call it with | Cost | Examples |
+|-|-|-|
+| It divides the plan's. | It's quick, unless the plan's is tens or hundreds of times as long. | On office hours, 24 takes a second if the plan's is 168, 3 s if it's 720, and 40 s if it's 8,760. |
+| It's a multiple of the plan's. | It's quick for gaps that come in each of the plan's seasons, and slow for others. | If the plan's is 24, 168 takes under a second with no figures at night, and 13 s with none at weekends. |
+| It only shares a factor with the plan's. | It's quick for gaps that repeat by their greatest common factor, unless the plan's is tens or hundreds of times that. It's slow for others. | On office hours, 48 takes a second if the plan's is 168. 168 takes 25 s if it's 8,760. |
+| It shares none, as when the plan's is the default of 1. | It's slow, since it goes back one season at a time until it finds a figure. | On office hours, 24 takes over two minutes if the plan's is 1 or 7. |
+
+So if you can, give the plan the longer of two seasons that you want to try.

@@ -26,8 +26,9 @@ pub fn last_season(request: Request, season: Season) -> List<Forecast> {
 }
 
 // Jumps over gaps, so that a long one costs no more than a short one. To jump a gap in just the
-// target's slot it needs the index, which only covers the plan's season. A subtraction only
-// overflows where there are no earlier periods to look at.
+// target's slot it needs the index, which is by the plan's season. That shows the gaps in any cycle
+// that divides both seasons, such as the nights in a day and a week. A subtraction only overflows
+// where there are no earlier periods to look at.
 fn value_seasons_before(history: History, slots: Slots, target: Int, season: Season) -> F64? {
   proved require slots.covers(history.figures)
 
@@ -39,7 +40,8 @@ fn value_seasons_before(history: History, slots: Slots, target: Int, season: Sea
   }
 
   slot = target.floor_mod(season)
-  var wanted = try target.checked_sub(season)
+  cycle = season.gcd(slots.season)
+  var wanted = try target.checked_sub(season), misses = 0, searches = 0
   loop {
     decreases wanted - Int.min_value()
     invariant wanted < target
@@ -57,7 +59,15 @@ fn value_seasons_before(history: History, slots: Slots, target: Int, season: Sea
     }
 
     wanted = try found.period.checked_sub(offset)
-    if season == slots.season { wanted = try slots.at_or_before(slot, wanted) }
+
+    // A search of the index looks in several slots, and may not help. So it waits until as many
+    // steps have missed, and longer each time.
+    misses += 1
+    if cycle > 1 and misses / (searches + 1) >= slots.season / cycle {
+      wanted = try slots.latest_in_cycle(wanted, cycle)
+      searches += 1
+      misses = 0
+    }
   }
 }
 
