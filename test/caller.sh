@@ -34,3 +34,33 @@ Plan { origins: [], horizons: [1], spans: [Span { first: 1, last: 3 }], season: 
 Plan { origins: [Origin { at: 1970-01-01T00:00:00.000Z, period: -1 }], horizons: [7, 1], spans: [], season: 7, truth: as_of(1970-01-01T00:00:00.000Z) }
 END
 expect_output "$work/plans.stet" "$work/plans.txt"
+
+# A caller can print a plan, a report and every refusal, and can compare what they make.
+cat >"$work/traits.stet" <<'END'
+import scope/backtest {
+  BenchError, Figure, History, Measure, Origin, Plan, Report, Series, SeriesError, Span, SpanError,
+  StretchError, Truth,
+}
+
+fn prints<T: Shown>(_values: List<T>) {}
+
+fn compares<T: Equal>(_values: List<T>) {}
+
+fn main() {
+  prints(List<(Plan, Origin, Span, Truth, Figure, Report, Measure)>())
+  prints(List<(SeriesError, StretchError, SpanError, BenchError)>())
+  compares(List<(Plan, Series, History, Report)>())
+}
+END
+expect_output "$work/traits.stet" /dev/null
+
+# Each of README.md's examples prints the text that follows it.
+awk -v work="$work" '
+  /^```stet$/ { file = work "/example" ++count ".stet"; next }
+  /^```text$/ { file = work "/example" count ".txt"; next }
+  /^```$/ { if (file ~ /txt$/) print "" > file; file = "" }
+  file != "" { print > file }
+' "$package/README.md"
+for example in "$work"/example*.stet; do
+  expect_output "$example" "${example%.stet}.txt"
+done
