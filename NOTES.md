@@ -34,7 +34,7 @@ None.
 - Two series, or two methods, can't share a name. "last value" and "last season" are taken by the baselines that run.
 - A repeated origin or horizon counts once, but two origins that only share a moment both count. A horizon may be 0, for a period that has ended but has no figure yet, and can't be negative.
 - A span covers 2 to 10,000 horizons, none negative, and any other is refused when it's made. Spans may overlap, and a repeated one counts once.
-- A `Plan` that a caller prints by itself shows its spans, even if there are none.
+- A caller can print a `Plan`. It shows its origins, horizons, spans, season and truth, even if a list is empty.
 - A plan is refused if a target's period, or one that a span covers, wouldn't fit in an Int.
 - The forecaster is asked for every horizon that's listed or that a span covers, once each and in ascending order. That's so at every origin, even with an empty history or where there will be no truth, since leaving one out would tell it about the future.
 - A forecast for a horizon, or a total for a span, that wasn't asked for is ignored.

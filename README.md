@@ -249,7 +249,7 @@ Where the proofs stop:
 - The proofs end at a `Report`'s fields. What's printed is only tested, by examples and on random counts and measures. That includes the rule that coverage only prints as 100.0% if every range held, and as 0.0% if none did. The calendar is only tested too.
 - The claims are about calls that return. Indexes and integer overflow are checked at run time.
 
-Whole trials are also tested against a plain model. The random series have gaps, late figures and revisions, values that are negative, tiny or huge, and stretches of zeros, and the methods give every kind of unusable answer, for horizons and for spans.
+Whole trials are also tested against a plain model. The random series have gaps, late figures and revisions, values that are negative, tiny or huge, and stretches of zeros, and the methods give every kind of unusable answer, for horizons and for spans. test/caller.sh runs this page's examples, and prints a plan, from a separate project that adds the package.
 
 ## Speed
 A trial of half a million targets takes about a second and 250 MB. test/large.stet times ones such as ten years of hourly figures from every hour, and test/shapes.stet checks that no mix of gaps, publication times and horizons takes far longer than a plain trial, even with a `Lookup` or a season that's related to the plan's. A span costs less than listing its horizons: 28 days from 52 starting points for 1,000 series take under a second. Spans that overlap are each added up separately. A series with zeros stores each one, so it costs about what it would with them written out: the longest stretch takes about half a second. Nothing about speed is proved.

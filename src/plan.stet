@@ -16,6 +16,15 @@ pub data Plan {
   truth: Truth = :latest,
 }
 
+// Without this line, a record that holds lists only prints inside its own package.
+pub Plan is Shown {
+  fn text(self) -> Text {
+    Plan { origins, horizons, spans, season, truth } = self
+    lists = "origins: {origins}, horizons: {horizons}, spans: {spans}"
+    "Plan \{ {lists}, season: {season}, truth: {truth} }"
+  }
+}
+
 // Returns the plan with its origins, horizons and spans in ascending order, and each once.
 internal fn Plan.in_order(self) -> Plan {
   claim is_in_order(result) and asks_the_same(result, self)
