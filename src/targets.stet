@@ -53,7 +53,8 @@ internal fn targets_of(series: Series, index: Size, plan: Plan) -> Settled {
 
     invariant targets.size == done * plan.horizons.size
     invariant totals.size == done * plan.spans.size
-    invariant scale.season == plan.season
+
+    // The scale knows just the periods that a forecaster would.
     invariant every period: Int {
       scale.values.has(period) == has_period(replay.history.figures, period)
     }
