@@ -1,6 +1,6 @@
 import ./baselines { last_value }
 import ./history { Figure }
-import ./samples { day, figure, morning }
+import ./samples { after, day, figure, on_time }
 import ./span { Span }
 
 fn sales() -> Series {
@@ -10,7 +10,7 @@ fn sales() -> Series {
 fn visits() -> Series { Series("visits", [figure(0, 3, 7.0)]) }
 
 fn new_bench() -> Bench {
-  Bench([sales(), visits()], Plan { origins: [morning(3), morning(2)], horizons: [2, 1] })
+  Bench([sales(), visits()], Plan { origins: [after(2), after(1)], horizons: [2, 1] })
 }
 
 fn given(horizon: Int, value: F64) -> Answer { :given(Forecast { horizon, value }) }
@@ -24,10 +24,10 @@ test "a forecaster sees each starting point as it was, in order of time across a
   })
 
   expect seen == [
-    ("sales", morning(2), [figure(0, 1, 10.0), figure(1, 2, 14.0)]),
-    ("visits", morning(2), []),
-    ("sales", morning(3), [figure(0, 1, 10.0), figure(1, 3, 12.0), figure(2, 3, 20.0)]),
-    ("visits", morning(3), [figure(0, 3, 7.0)]),
+    ("sales", after(1), [figure(0, 1, 10.0), figure(1, 2, 14.0)]),
+    ("visits", after(1), []),
+    ("sales", after(2), [figure(0, 1, 10.0), figure(1, 3, 12.0), figure(2, 3, 20.0)]),
+    ("visits", after(2), [figure(0, 3, 7.0)]),
   ]
 }
 
@@ -86,7 +86,7 @@ test "each sum is filed under the total that it was for" {
 
 test "the baselines run first, and the seasonal one only if there are seasons" {
   expect new_bench().methods == ["last value"]
-  bench = Bench([sales()], Plan { origins: [morning(3)], horizons: [1], season: 2 })
+  bench = Bench([sales()], Plan { origins: [after(2)], horizons: [1], season: 2 })
   expect bench.methods == ["last value", "last season"]
   expect bench.targets[0].answers == [given(1, 20.0), given(1, 12.0)]
 }
@@ -128,21 +128,21 @@ test "a span that reaches beyond the last possible period is refused" {
 
 test "a span may end at the last possible horizon" {
   span = Span(Int.max_value() - 1, Int.max_value())
-  bench = Bench([sales()], Plan { origins: [morning(1)], spans: [span] })
+  bench = Bench([sales()], Plan { origins: [after(0)], spans: [span] })
   expect bench.plan.asked_horizons() == [span.first, span.last]
 }
 
 test "a refusal says what's wrong" {
   expect "{BenchError.repeated_series("sales")}" == "two series are named sales"
   expect "{BenchError.repeated_method("trend")}" == "two methods are named trend"
-  expect "{BenchError.period_too_large(morning(5))}"
+  expect "{BenchError.period_too_large(after(4))}"
     == "period 4 plus a horizon is too large for an Int"
 }
 
 test "a trial with no horizons or no series is empty" {
-  no_horizons = Bench([sales()], Plan { origins: [morning(2)], horizons: [] })
+  no_horizons = Bench([sales()], Plan { origins: [after(1)], horizons: [] })
   expect no_horizons.report_for("sales")?.comparisons == []
-  no_series = Bench([], Plan { origins: [morning(2)], horizons: [1] })
+  no_series = Bench([], Plan { origins: [after(1)], horizons: [1] })
   expect no_series.report().comparisons[0].targets == 0
 }
 
@@ -152,9 +152,9 @@ type RealSeason = Int where 2 <= it <= 8760
 // which period it repeats, and the change over a season is that season's length.
 test "the baselines and the scale use the plan's season, however long" (season: RealSeason) {
   today = 2 * season
-  figures = List.filled_by(today + 1, period => figure(period, period + 1, F64(period)))
+  figures = List.filled_by(today + 1, period => on_time(period, F64(period)))
   bench =
-    Bench([Series("sales", figures)], Plan { origins: [morning(today)], horizons: [1], season })
+    Bench([Series("sales", figures)], Plan { origins: [after(today - 1)], horizons: [1], season })
 
   expect bench.targets[0].answers == [given(1, F64(today - 1)), given(1, F64(today - season))]
   expect bench.targets[0].scale == :value(F64(season))

@@ -2,27 +2,23 @@ import ./bench { Bench }
 import ./forecast { Forecast, Range }
 import ./measure { mean }
 import ./plan { Plan }
-import ./samples { figure, morning }
+import ./samples { after, after_each, daily, figure }
 import ./series { Series }
-
-// Each day's figure comes out the next morning.
-fn daily(name: Str, values: [F64]) -> Series {
-  Series(name, List.filled_by(values.size, period => figure(period, period + 1, values[period])))
-}
 
 // Forecasts one day ahead, from just after the figure of each period from `first` to `last`.
 fn day_ahead(take series: List<Series>, first: Int, last: Int) -> Bench {
-  origins = List.filled_by(last - first + 1, n => morning(first + n + 1))
-  Bench(series, Plan { origins, horizons: [1] })
+  Bench(series, Plan { origins: after_each(first, last), horizons: [1] })
 }
 
 fn first_line(report: Report) -> Text { "{report}".lines()[0] }
 
 // "guess" says 15, give or take 2, but has nothing to say on day 3 about the day after.
 fn trial() -> Bench {
-  plan = Plan { origins: [morning(3), morning(4)], horizons: [1, 2], season: 2 }
-  var bench =
-    Bench([daily("rising", [10.0, 12.0, 14.0, 16.0, 18.0]), daily("flat", [5.0; 6])], plan)
+  plan = Plan { origins: [after(2), after(3)], horizons: [1, 2], season: 2 }
+  var bench = Bench(
+    [Series("rising", daily([10.0, 12.0, 14.0, 16.0, 18.0])), Series("flat", daily([5.0; 6]))],
+    plan,
+  )
   bench.run(
     "guess",
     request => request.horizons
@@ -65,8 +61,11 @@ test "a flat series has no scaled error, and doesn't take away the pooled one" {
 }
 
 test "targets with a zero scale count in every measure but the scaled error" {
-  var bench =
-    day_ahead([daily("rising", [10.0, 12.0, 14.0, 16.0, 18.0]), daily("flat", [5.0; 5])], 2, 3)
+  var bench = day_ahead(
+    [Series("rising", daily([10.0, 12.0, 14.0, 16.0, 18.0])), Series("flat", daily([5.0; 5]))],
+    2,
+    3,
+  )
   bench.run("guess", _ => [Forecast { horizon: 1, value: 13.0 }])
 
   report = bench.report()
@@ -81,7 +80,7 @@ test "targets with a zero scale count in every measure but the scaled error" {
 }
 
 test "a new series has a scaled error, though its first target has no scale" {
-  bench = day_ahead([daily("new", [10.0, 14.0, 12.0, 18.0])], 0, 2)
+  bench = day_ahead([Series("new", daily([10.0, 14.0, 12.0, 18.0]))], 0, 2)
   expect bench.targets.map(target => target.scale) == [:undefined, :value(4.0), :value(3.0)]
 
   report = bench.report()
@@ -91,14 +90,15 @@ test "a new series has a scaled error, though its first target has no scale" {
 }
 
 test "the scale covers the whole of a long history" {
-  late_starter = daily("late starter", List.filled_by(2002, period => F64(max(period - 1000, 0))))
+  late_starter =
+    Series("late starter", daily(List.filled_by(2002, period => F64(max(period - 1000, 0)))))
   bench = day_ahead([late_starter], 2000, 2000)
   expect bench.targets[0].scale == :value(0.5)
   expect bench.report().score("last value", 1)?.scaled_error == :value(2.0)
 }
 
 test "the scale takes in a revision of an old period" {
-  figures = daily("revised", List.filled(101, 5.0) + [8.0]).figures + [figure(10, 101, 55.0)]
+  figures = daily(List.filled(101, 5.0) + [8.0]) + [figure(10, 101, 55.0)]
   bench = day_ahead([Series("revised", figures)], 99, 100)
   expect bench.targets.map(target => target.scale) == [:value(0.0), :value(1.0)]
 
@@ -115,7 +115,7 @@ test "an unknown series, method or horizon finds nothing" {
 }
 
 test "a trial with no starting points has nothing but undefined measures" {
-  report = Bench([daily("flat", [5.0])], Plan { origins: [], horizons: [1] }).report()
+  report = Bench([Series("flat", daily([5.0]))], Plan { origins: [], horizons: [1] }).report()
   expect report.comparisons[0].targets == 0
   expect report.score("last value", 1)?.bias == :undefined
 }
@@ -167,7 +167,8 @@ test "any tiny or huge measure prints as its nearest three digits" (
 
 // Of 5,000 ranges, "close" misses only with its last, and "stuck" holds only with its last.
 fn long_trial() -> Report {
-  var bench = day_ahead([daily("counting", List.filled_by(5002, period => F64(period)))], 1, 5000)
+  var bench =
+    day_ahead([Series("counting", daily(List.filled_by(5002, period => F64(period))))], 1, 5000)
   bench.run("close", request => {
     value = if request.origin.period == 5000 { 0.0 } else { F64(request.period(1)) }
     [Forecast { horizon: 1, value, range: Range { low: value - 1.0, high: value + 1.0 } }]
@@ -284,7 +285,7 @@ test "every count has its commas, and the horizon has none" {
 }
 
 test "the heading says so when the methods' ranges share no target" {
-  var bench = day_ahead([daily("sales", [10.0, 14.0, 12.0, 18.0])], 1, 2)
+  var bench = day_ahead([Series("sales", daily([10.0, 14.0, 12.0, 18.0]))], 1, 2)
   for (name, period) in [("a", 1), ("b", 2)] {
     bench.run(name, request => {
       range = if request.origin.period == period { Range { low: 10.0, high: 20.0 } } else { none }
@@ -307,7 +308,7 @@ test "the heading counts targets without a scale, and those that ranges were sco
   products: List<Product>,
 ) {
   series = List.filled_by(products.size, at => {
-    daily("{at}", [if products[at].is_flat { 5.0 } else { 4.0 }, 5.0, 6.0])
+    Series("{at}", daily([if products[at].is_flat { 5.0 } else { 4.0 }, 5.0, 6.0]))
   })
 
   var bench = day_ahead(series, 1, 1)

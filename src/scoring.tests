@@ -1,5 +1,5 @@
 import ./forecast { Answer, Forecast }
-import ./samples { figure, morning }
+import ./samples { after, figure }
 import ./targets { Outcome, Target }
 
 fn point(value: F64) -> Answer { :given(Forecast { horizon: 1, value }) }
@@ -10,7 +10,7 @@ fn between(low: F64, high: F64) -> Answer {
 
 fn target(truth: F64, take answers: List<Answer>, scale: Measure = :value(1.0)) -> Target {
   outcome = Outcome.truth(figure(1, 2, truth))
-  Target { series: 0, origin: morning(1), horizon: 1, outcome, scale, answers }
+  Target { series: 0, origin: after(0), horizon: 1, outcome, scale, answers }
 }
 
 fn comparison_of(targets: [Target]) -> Comparison {

@@ -1,15 +1,11 @@
-import ./samples { day, figure, morning }
+import ./samples { after, daily, day, figure, on_time }
 import ./series { Series }
 import ./targets { targets_of }
 
-// Each origin is the morning after one of the periods.
-fn totals(figures: [Figure], after: [Int], span: Span, truth: Truth = :latest) -> List<Total> {
-  plan = Plan { origins: after.map(period => morning(period + 1)), spans: [span], truth }
+// There's an origin after each of the periods.
+fn totals(figures: [Figure], periods: [Int], span: Span, truth: Truth = :latest) -> List<Total> {
+  plan = Plan { origins: periods.map(after), spans: [span], truth }
   targets_of(Series("sales", figures), 0, plan).totals
-}
-
-fn daily(values: [F64]) -> List<Figure> {
-  List.filled_by(values.size, period => figure(period, period + 1, values[period]))
 }
 
 test "each period's truth is in the revision that the plan asks for" {
@@ -21,8 +17,7 @@ test "each period's truth is in the revision that the plan asks for" {
 }
 
 test "one period that's already known, or else has no truth, decides the whole total" {
-  figures =
-    [0, 1, 2, 5, 6, 7].map(period => figure(period, period + 1, 10.0)) + [figure(3, 2, 10.0)]
+  figures = [0, 1, 2, 5, 6, 7].map(period => on_time(period, 10.0)) + [figure(3, 2, 10.0)]
   expect totals(figures, [0, 1, 2, 3, 5, 6], Span(1, 2)).map(total => total.outcome)
     == [:truth(20.0), :already_known, :already_known, :no_truth, :truth(20.0), :no_truth]
 }

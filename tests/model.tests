@@ -5,14 +5,13 @@ import backtest {
   Score, Series, Span, SpanComparison, Stretch, TotalForecast, Truth,
 }
 import random
+import /src/samples { day }
 
 // The first few logs may each have a silence, which is a stretch where that means zero.
 data World { logs: List<List<Figure>>, plan: Plan, silences: List<Silence> = [] }
 
 // It has a due time for each period, from `first` on.
 data Silence { first: Int, due: List<Moment> }
-
-fn day(number: Int) -> Moment { Moment.epoch() + 24h * number }
 
 // There are gaps, revisions and ties, and figures that come late or before their period. A series
 // mostly takes just four values, so that flat stretches and perfect forecasts are common. They may

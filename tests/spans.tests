@@ -1,35 +1,13 @@
 // Whole trials with spans, as a user would write them.
 import backtest {
-  Bench, Estimate, Figure, Forecast, Origin, Plan, Range, Reply, Report, Request, Score, Series,
-  Span, TotalForecast,
+  Bench, Estimate, Figure, Forecast, Plan, Range, Reply, Score, Series, Span, TotalForecast,
 }
-
-fn day(number: Int) -> Moment { Moment.epoch() + 24h * number }
-
-// Each period's figure is published on the next day.
-fn daily(values: [F64]) -> List<Figure> {
-  List.filled_by(values.size, period => {
-    Figure { period, published: day(period + 1), value: values[period] }
-  })
-}
+import /src/samples { after, daily, day, flat, headings }
 
 fn sales(values: [F64]) -> List<Series> { [Series("sales", daily(values))] }
 
-// Returns the origins on the days that these periods' figures are due.
-fn after(periods: [Int]) -> List<Origin> {
-  periods.map(period => Origin { at: day(period + 1), period })
-}
-
-fn flat(request: Request, value: F64) -> List<Forecast> {
-  request.horizons.map(horizon => Forecast { horizon, value })
-}
-
-fn headings(report: Report) -> List<Text> {
-  "{report}".lines().filter(line => line.contains(": compared on ")).map(line => Text(line))
-}
-
 test "the method that's best on single days may be worse on their total" {
-  plan = Plan { origins: after([2, 5]), horizons: [1], spans: [Span(1, 3)] }
+  plan = Plan { origins: [2, 5].map(after), horizons: [1], spans: [Span(1, 3)] }
   var bench = Bench(sales([0.0, 0.0, 6.0, 0.0, 0.0, 6.0, 0.0, 0.0, 6.0]), plan)
   bench.run("zero", request => {
     expect request.horizons == [1, 2, 3]
@@ -61,7 +39,7 @@ test "a total is scored against the revisions that the plan asks for" {
     Figure { period: 3, published: day(20), value: 50.0 },
   ]
 
-  latest = Plan { origins: after([1]), spans: [Span(1, 2)] }
+  latest = Plan { origins: [after(1)], spans: [Span(1, 2)] }
   (plan, bias) = each(
     (latest, -45.0),
     (Plan { ..latest, truth: :first_release }, -30.0),
@@ -75,7 +53,7 @@ test "a total is scored against the revisions that the plan asks for" {
 test "the heading counts the totals that can't be scored" {
   figures = daily([10.0; 8]).filter(figure => figure.period is not 3 | 4)
     + [Figure { period: 3, published: day(2), value: 10.0 }]
-  plan = Plan { origins: after([0, 1, 2, 3, 5, 6]), spans: [Span(1, 2)] }
+  plan = Plan { origins: [0, 1, 2, 3, 5, 6].map(after), spans: [Span(1, 2)] }
   expect headings(Bench([Series("sales", figures)], plan).report()) == [
     "Total of horizons 1 to 2: compared on 2 of 6 targets"
       + " (2 with no truth, 2 already known), 2 without a scale",
@@ -84,7 +62,7 @@ test "the heading counts the totals that can't be scored" {
 
 test "part of a span never passes for the whole, nor a sum for an invalid total" {
   span = Span(1, 2)
-  plan = Plan { origins: after([1, 2, 3, 4]), spans: [span] }
+  plan = Plan { origins: [1, 2, 3, 4].map(after), spans: [span] }
   var bench = Bench(sales([1.0, 2.0, 3.0, 4.0, 5.0, 6.0, 7.0, 8.0]), plan)
   backward = TotalForecast { span, value: 12.0, range: Range { low: 14.0, high: 10.0 } }
   bench.run_with_totals("patchy", request => match request.origin.period {
@@ -103,7 +81,7 @@ test "part of a span never passes for the whole, nor a sum for an invalid total"
 
 test "only a method's own total has a range, and it's no forecast for a single horizon" {
   span = Span(1, 2)
-  plan = Plan { origins: after([1, 2]), horizons: [2], spans: [span] }
+  plan = Plan { origins: [1, 2].map(after), horizons: [2], spans: [span] }
   var bench = Bench(sales([10.0, 14.0, 12.0, 18.0, 16.0]), plan)
   bench.run("daily", request => request.horizons.map(horizon => {
     Forecast { horizon, value: 15.0, range: Range { low: 10.0, high: 20.0 } }
@@ -136,7 +114,7 @@ test "only a method's own total has a range, and it's no forecast for a single h
 
 test "each baseline's total is the sum of its forecasts" {
   span = Span(1, 3)
-  plan = Plan { origins: after([3]), spans: [span], season: 2 }
+  plan = Plan { origins: [after(3)], spans: [span], season: 2 }
   bench = Bench(sales([10.0, 20.0, 12.0, 24.0, 14.0, 26.0, 18.0]), plan)
 
   [total] = bench.totals else panic("there's one total")
@@ -146,7 +124,7 @@ test "each baseline's total is the sum of its forecasts" {
 }
 
 test "spans are printed once each, in order of first horizon and then of last" {
-  plan = Plan { origins: after([1]), spans: [Span(8, 14), Span(1, 14), Span(1, 7), Span(1, 7)] }
+  plan = Plan { origins: [after(1)], spans: [Span(8, 14), Span(1, 14), Span(1, 7), Span(1, 7)] }
   var bench = Bench(sales(List.filled_by(16, period => F64(period))), plan)
   bench.run("flat", request => {
     expect request.horizons == [1, 2, 3, 4, 5, 6, 7, 8, 9, 10, 11, 12, 13, 14]
@@ -161,7 +139,7 @@ test "spans are printed once each, in order of first horizon and then of last" {
 }
 
 test "a total for a span that wasn't asked for changes nothing" {
-  plan = Plan { origins: after([1]), spans: [Span(8, 14), Span(1, 14), Span(1, 7)] }
+  plan = Plan { origins: [after(1)], spans: [Span(8, 14), Span(1, 14), Span(1, 7)] }
   var plain = Bench(sales(List.filled_by(16, period => F64(period))), plan), eager = copy plain
   plain.run("flat", request => flat(request, 1.0))
   eager.run_with_totals("flat", request => Reply {
@@ -173,7 +151,7 @@ test "a total for a span that wasn't asked for changes nothing" {
 }
 
 test "the longest span is scored, and its horizons have no commas" {
-  plan = Plan { origins: after([1]), spans: [Span(1, 10_000)] }
+  plan = Plan { origins: [after(1)], spans: [Span(1, 10_000)] }
   report = Bench(sales(List.filled_by(10_002, period => F64(period))), plan).report()
   expect headings(report) == ["Total of horizons 1 to 10000: compared on 1 of 1 target"]
   expect report.total_score("last value", Span(1, 10_000))?.bias == :value(-50_005_000.0)
@@ -181,7 +159,7 @@ test "the longest span is scored, and its horizons have no commas" {
 
 test "perfect forecasts have an error of exactly 0" {
   var bench =
-    Bench(sales([5.0, 7.0, 0.1, 0.2, 0.3]), Plan { origins: after([1]), spans: [Span(1, 3)] })
+    Bench(sales([5.0, 7.0, 0.1, 0.2, 0.3]), Plan { origins: [after(1)], spans: [Span(1, 3)] })
   bench.run("perfect", _ => [
     Forecast { horizon: 3, value: 0.3 },
     Forecast { horizon: 2, value: 0.2 },
@@ -192,7 +170,7 @@ test "perfect forecasts have an error of exactly 0" {
 }
 
 test "a total whose truth overflows is still compared" {
-  plan = Plan { origins: after([1]), spans: [Span(1, 3)] }
+  plan = Plan { origins: [after(1)], spans: [Span(1, 3)] }
   report = Bench(sales([5.0, 7.0, 1e308, 1e308, 1e308]), plan).report()
   expect headings(report) == ["Total of horizons 1 to 3: compared on 1 of 1 target"]
   expect report.total_score("last value", Span(1, 3))
@@ -202,7 +180,7 @@ test "a total whose truth overflows is still compared" {
 test "a truth that overflows isn't a miss for a range, and leaves its width alone" {
   span = Span(1, 3)
   values = [5.0, 7.0, 1e308, 1e308, -1e308]
-  var bench = Bench(sales(values), Plan { origins: after([1]), spans: [span] })
+  var bench = Bench(sales(values), Plan { origins: [after(1)], spans: [span] })
   bench.run_with_totals("direct", _ => Reply {
     totals: [TotalForecast { span, value: 1e308, range: Range { low: 0.0, high: 1.5e308 } }],
   })
@@ -214,7 +192,7 @@ test "a truth that overflows isn't a miss for a range, and leaves its width alon
 }
 
 test "a sum of forecasts that overflows spoils only its own method's scores" {
-  var bench = Bench(sales([5.0, 7.0, 8.0, 9.0]), Plan { origins: after([1]), spans: [Span(1, 2)] })
+  var bench = Bench(sales([5.0, 7.0, 8.0, 9.0]), Plan { origins: [after(1)], spans: [Span(1, 2)] })
   bench.run("huge", request => flat(request, 1e308))
 
   report = bench.report()
@@ -230,7 +208,7 @@ test "a sum of forecasts that overflows spoils only its own method's scores" {
 
 test "a report on one series has just its totals" {
   series = [Series("a", daily([1.0, 2.0, 3.0, 4.0])), Series("b", daily([1.0, 2.0, 1.0, 0.0]))]
-  bench = Bench(series, Plan { origins: after([1]), spans: [Span(1, 2)] })
+  bench = Bench(series, Plan { origins: [after(1)], spans: [Span(1, 2)] })
   expect bench.report_for("a")?.total_score("last value", Span(1, 2))?.bias == :value(-3.0)
   expect bench.report_for("b")?.total_score("last value", Span(1, 2))?.bias == :value(3.0)
   expect bench.report().total_score("last value", Span(1, 2))?.bias == :value(0.0)
@@ -238,7 +216,7 @@ test "a report on one series has just its totals" {
 
 test "a score is only found for a span or a horizon that the plan lists" {
   report =
-    Bench(sales([1.0, 2.0, 3.0, 4.0]), Plan { origins: after([0]), spans: [Span(1, 3)] }).report()
+    Bench(sales([1.0, 2.0, 3.0, 4.0]), Plan { origins: [after(0)], spans: [Span(1, 3)] }).report()
   expect report.total_score("oracle", Span(1, 3)) is none
   expect report.total_score("last value", each(Span(1, 2), Span(2, 3))) is none
   expect report.score("last value", each(1, 2, 3)) is none

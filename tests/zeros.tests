@@ -1,34 +1,11 @@
 // Series in which silence means zero, as a user would write them.
 import backtest {
-  Bench, Figure, Forecast, Horizon, Measure, Origin, Outcome, Plan, Report, Request, Series, Span,
-  Stretch, Truth,
+  Bench, Figure, Horizon, Measure, Outcome, Plan, Report, Series, Span, Stretch, Truth,
 }
-
-fn day(number: Int) -> Moment { Moment.epoch() + 24h * number }
-
-fn next_day(period: Int) -> Moment { day(period + 1) }
-
-fn figure(period: Int, published_day: Int, value: F64) -> Figure {
-  Figure { period, published: day(published_day), value }
-}
-
-fn on_time(period: Int, value: F64) -> Figure { figure(period, period + 1, value) }
+import /src/samples { after, after_each, day, figure, flat, headings, next_day, on_time }
 
 fn sales(reported: [Figure], first: Int, last: Int) -> Series {
   Series.with_zeros("sales", reported, Stretch(first, last), next_day)
-}
-
-// Returns the origins on the days that these periods' figures are due.
-fn after(periods: [Int]) -> List<Origin> {
-  periods.map(period => Origin { at: next_day(period), period })
-}
-
-fn flat(request: Request, value: F64) -> List<Forecast> {
-  request.horizons.map(horizon => Forecast { horizon, value })
-}
-
-fn headings(report: Report) -> List<Text> {
-  "{report}".lines().filter(line => line.contains(": compared on ")).map(line => Text(line))
 }
 
 fn values_on(series: Series, number: Int) -> List<(Int, F64)> {
@@ -37,7 +14,7 @@ fn values_on(series: Series, number: Int) -> List<(Int, F64)> {
 
 fn zero_against_two(series: [Series]) -> Bench {
   var bench =
-    Bench(copy series, Plan { origins: after([2, 5]), horizons: [1], spans: [Span(1, 3)] })
+    Bench(copy series, Plan { origins: [2, 5].map(after), horizons: [1], spans: [Span(1, 3)] })
   bench.run("zero", request => flat(request, 0.0))
   bench.run("two", request => flat(request, 2.0))
   bench
@@ -73,7 +50,7 @@ test "a series that's made the usual way keeps its gaps, even beside one with ze
 
 test "a zero is in the history, the truths, the baselines and the scale" {
   var bench =
-    Bench([sales([on_time(1, 4.0)], 0, 5)], Plan { origins: after([3]), horizons: [1, 2, 3] })
+    Bench([sales([on_time(1, 4.0)], 0, 5)], Plan { origins: [after(3)], horizons: [1, 2, 3] })
   bench.run("one", request => {
     expect request.history.figures
       == [figure(0, 1, 0.0), figure(1, 2, 4.0), figure(2, 3, 0.0), figure(3, 4, 0.0)]
@@ -92,7 +69,7 @@ test "a zero is in the history, the truths, the baselines and the scale" {
 }
 
 test "a product that never sold needs no figures" {
-  report = Bench([sales([], 0, 3)], Plan { origins: after([1, 2]), horizons: [1] }).report()
+  report = Bench([sales([], 0, 3)], Plan { origins: [1, 2].map(after), horizons: [1] }).report()
   expect headings(report) == ["Horizon 1: compared on 2 of 2 targets, 2 without a scale"]
   expect report.score("last value", 1)?.absolute_error == :value(0.0)
   expect report.score("last value", 1)?.scaled_error == :undefined
@@ -118,7 +95,7 @@ test "a zero isn't known, or a truth, until it's due" {
     (Truth.as_of(day(6)), Outcome.no_truth, Measure.undefined),
   )
 
-  var bench = Bench([series], Plan { origins: after([3]), horizons: [0, 1], truth })
+  var bench = Bench([series], Plan { origins: [after(3)], horizons: [0, 1], truth })
   bench.run("zero", request => {
     expect request.history.figures == reported
     flat(request, 0.0)
@@ -135,7 +112,7 @@ test "a late figure revises a zero, so that no gap gives it away" {
   expect values_on(series, 5) == [(0, 0.0), (1, 7.0), (2, 0.0)]
 
   truth = each(Truth.latest, Truth.first_release)
-  plan = Plan { origins: after([0, 1]), horizons: [0, 1], truth }
+  plan = Plan { origins: [0, 1].map(after), horizons: [0, 1], truth }
   expect Bench([series], plan).targets[1..3].map(target => target.outcome)
     == [:truth(figure(1, 5, 7.0)), :already_known]
 }
@@ -180,8 +157,7 @@ test "the other reasons to refuse a series apply, in the stretch and outside it"
 
 // "zero" and "ten" are tried from the origins after periods 5 to 24.
 fn zero_against_ten(series: Series, horizon: Horizon, truth: Truth = :latest) -> Report {
-  origins = after(List.filled_by(20, n => 5 + n))
-  var bench = Bench([series], Plan { origins, horizons: [horizon], truth })
+  var bench = Bench([series], Plan { origins: after_each(5, 24), horizons: [horizon], truth })
   bench.run("zero", request => flat(request, 0.0))
   bench.run("ten", request => flat(request, 10.0))
   bench.report()
@@ -213,7 +189,7 @@ fn stragglers() -> List<Figure> {
 }
 
 fn four_ahead(series: Series, truth: Truth) -> Bench {
-  Bench([series], Plan { origins: after([1]), horizons: [1, 2, 3, 4], spans: [Span(1, 4)], truth })
+  Bench([series], Plan { origins: [after(1)], horizons: [1, 2, 3, 4], spans: [Span(1, 4)], truth })
 }
 
 fn truths(bench: Bench) -> List<F64> {
@@ -238,7 +214,7 @@ test "in the other truths, a late period is a zero until its figure comes" {
 }
 
 test "a late period is a zero in the history and the scale, and already known, whatever the truth" {
-  plan = Plan { origins: after([2]), horizons: [0], truth: :first_release }
+  plan = Plan { origins: [after(2)], horizons: [0], truth: :first_release }
   var bench = Bench([sales(stragglers(), 0, 5)], plan)
   bench.run("zero", request => {
     expect request.history.figures.map(known => known.value) == [2.0, 0.0, 0.0]
