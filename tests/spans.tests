@@ -157,6 +157,40 @@ test "the longest span is scored, and its horizons have no commas" {
   expect report.total_score("last value", Span(1, 10_000))?.bias == :value(-50_005_000.0)
 }
 
+test "a long span's scale counts every one of its periods" {
+  (last, truth, error, scaled) =
+    each((500, 125_750.0, 125_250.0, 250.5), (10_000, 50_015_000.0, 50_005_000.0, 5000.5))
+  span = Span(1, last)
+  plan = Plan { origins: [after(1)], spans: [span] }
+  bench = Bench(sales(List.filled_by(last + 2, period => F64(period))), plan)
+
+  expect bench.totals[0].outcome == :truth(truth) and bench.totals[0].scale == :value(F64(last))
+  expect bench.report().total_score("last value", span)?.absolute_error == :value(error)
+  expect bench.report().total_score("last value", span)?.scaled_error == :value(scaled)
+}
+
+data ModelFailed {}
+
+test "a run with totals that fails leaves nothing behind, and may be tried again" {
+  span = Span(1, 2)
+  plan = Plan { origins: [1, 2].map(after), horizons: [1], spans: [span] }
+  before = Bench(sales([10.0, 14.0, 12.0, 18.0, 16.0]), plan)
+  var bench = copy before
+  expect bench.run_with_totals("direct", request => {
+    if request.origin == after(2) { fail ModelFailed {} }
+    Reply { totals: [TotalForecast { span, value: 99.0 }] }
+  }) fails ModelFailed {}
+
+  expect bench.methods == before.methods and bench.report() == before.report()
+
+  bench.run_with_totals("direct", _ => Reply { totals: [TotalForecast { span, value: 31.0 }] })
+  report = bench.report()
+  expect headings(report)[1] == "Total of horizons 1 to 2: compared on 2 of 2 targets"
+  expect report.total_score("direct", span)?.bias == :value(-1.0)
+  expect report.total_score("direct", span)?.absolute_error == :value(2.0)
+  expect report.score("direct", 1)?.missing == 2
+}
+
 test "perfect forecasts have an error of exactly 0" {
   var bench =
     Bench(sales([5.0, 7.0, 0.1, 0.2, 0.3]), Plan { origins: [after(1)], spans: [Span(1, 3)] })

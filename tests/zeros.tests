@@ -2,7 +2,7 @@
 import backtest {
   Bench, Figure, Horizon, Measure, Outcome, Plan, Report, Series, Span, Stretch, Truth,
 }
-import /src/samples { after, after_each, day, figure, flat, headings, next_day, on_time }
+import /src/samples { after, after_each, daily, day, figure, flat, headings, next_day, on_time }
 
 fn sales(reported: [Figure], first: Int, last: Int) -> Series {
   Series.with_zeros("sales", reported, Stretch(first, last), next_day)
@@ -228,6 +228,18 @@ test "a zero that's written out is a reported figure, and so a first release" {
   written = Series("sales", stragglers() + [1, 2, 4, 5].map(period => on_time(period, 0.0)))
   expect written.figures == sales(stragglers(), 0, 5).figures
   expect truths(four_ahead(written, :first_release)) == [0.0, 0.0, 0.0, 0.0]
+}
+
+test "a series equals one with its zeros written out, unless a late figure revises one" {
+  expect sales([on_time(1, 7.0)], 0, 2) == Series("sales", daily([0.0, 7.0, 0.0]))
+
+  late = sales([figure(1, 5, 7.0)], 0, 2)
+  copied = Series("sales", late.figures)
+  expect copied.figures == late.figures and copied != late
+
+  plan = Plan { origins: [after(0)], horizons: [1], truth: :first_release }
+  expect truths(Bench([late], plan)) == [7.0]
+  expect truths(Bench([copied], plan)) == [0.0]
 }
 
 // Every other day sells 10, and a day is due at 06:00 the next morning.
