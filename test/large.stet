@@ -6,7 +6,30 @@ import backtest {
 import tasks
 
 // This is six times what the slowest trial should take, to allow for a slow machine.
-const limits = tasks.Limits { cpu: :total(12s) }
+const usual_limit = 12s
+
+fn time_of<E>(trial: fn() fails E) -> Duration fails E {
+  start = Clock.monotonic()
+  trial()
+  Clock.monotonic() - start
+}
+
+// Runs a trial, and prints how long it took or why it was stopped. The limit is on CPU time, so a
+// busy machine can only make it looser.
+fn passes_within<E: Copy>(limit: Duration, title: Str, trial: fn() fails E) -> Bool {
+  limits = tasks.Limits { cpu: :total(limit) }
+  taken = tasks.isolated(limits: limits, () => time_of(trial)) catch tasks.StopReport(stop) {
+    Console.print("{title}: {stop}")
+    return false
+  }
+
+  Console.print("{title}: {taken}, of {limit} allowed")
+  true
+}
+
+fn is_quick<E: Copy>(title: Str, trial: fn() fails E) -> Bool {
+  passes_within(usual_limit, title, trial)
+}
 
 fn hour(number: Int) -> Moment { Moment.epoch() + 1h * number }
 
@@ -48,7 +71,7 @@ fn hourly(first: Int, count: Size) -> Plan {
 }
 
 // `compared` is for each series and horizon, and `bias` is the last value's at horizon 1.
-fn run_trial(series: [Series], plan: Plan, compared: Int, bias: F64) -> Int {
+fn run_trial(series: [Series], plan: Plan, compared: Int, bias: F64) {
   var bench = Bench(copy series, plan)
   bench.run("exact", request => {
     request.horizons.map(horizon => Forecast { horizon, value: F64(request.period(horizon)) })
@@ -60,26 +83,15 @@ fn run_trial(series: [Series], plan: Plan, compared: Int, bias: F64) -> Int {
     and report.score("last value", 1)?.bias == :value(bias)
     and series.all(one => bench.report_for(one.name)?.comparisons[0].compared == compared)
   if not is_right { panic("the report is wrong:\n{report}") }
-  bench.targets.size
 }
 
+// The series are made before the limit starts.
 fn passes(title: Str, series: [Series], plan: Plan, compared: Int, bias: F64) -> Bool {
-  start = Clock.monotonic()
-  targets = tasks.isolated(
-    limits: limits,
-    () => run_trial(series, plan, compared, bias),
-  ) catch tasks.StopReport(stop) {
-    Console.print("{title}: {stop}")
-    return false
-  }
-
-  Console.print("{title}: {targets} targets in {Clock.monotonic() - start}")
-  true
+  is_quick(title, () => run_trial(series, plan, compared, bias))
 }
 
-// Each of 1,000 shops orders every week for a year. Returns how long that trial took.
-fn time_orders(series: [Series], horizons: [Horizon], spans: [Span]) -> Duration {
-  start = Clock.monotonic()
+// Each of 1,000 shops orders every week for a year.
+fn try_orders(series: [Series], horizons: [Horizon], spans: [Span]) {
   origins = List.filled_by(52, week => Origin { at: hour(28 + 7 * week), period: 27 + 7 * week })
   var bench =
     Bench(copy series, Plan { origins, horizons: copy horizons, spans: copy spans, season: 7 })
@@ -97,28 +109,17 @@ fn time_orders(series: [Series], horizons: [Horizon], spans: [Span]) -> Duration
     })
 
   if not is_right { panic("the report is wrong:\n{report}") }
-  Clock.monotonic() - start
 }
 
-// The limit is on CPU time, so a busy machine can only make it looser.
 fn is_span_as_cheap_as_its_horizons() -> Bool {
   series = shops(1000, 420)
-  listed = time_orders(series, List.filled_by(28, n => Horizon(n + 1)), [])
-  spanned = tasks.isolated(
-    limits: tasks.Limits { cpu: :total(listed * 2) },
-    () => time_orders(series, [], [Span { first: 1, last: 28 }]),
-  ) catch tasks.StopReport(stop) {
-    Console.print("a span of 28 days: {stop}")
-    return false
-  }
-
-  Console.print("a span of 28 days: {spanned}, against {listed} for its horizons")
-  true
+  listed = time_of(() => try_orders(series, List.filled_by(28, n => Horizon(n + 1)), []))
+  lead_time = Span { first: 1, last: 28 }
+  passes_within(listed * 2, "a span of 28 days", () => try_orders(series, [], [lead_time]))
 }
 
-// Each product sells in one period of every five. Returns how long it took to make and try them.
-fn time_slow_sellers(count: Size, size: Size, are_zeros_written: Bool) -> Duration {
-  start = Clock.monotonic()
+// Each product sells in one period of every five.
+fn try_slow_sellers(count: Size, size: Size, are_zeros_written: Bool) {
   series = List.filled_by(count, n => {
     figures = List.filled_by(size, period => {
       Figure { period, published: hour(period + 1), value: if period % 5 == 0 { 5.0 } else { 0.0 } }
@@ -135,33 +136,12 @@ fn time_slow_sellers(count: Size, size: Size, are_zeros_written: Bool) -> Durati
   is_right = report.comparisons.all(comparison => comparison.compared == count * 50)
     and report.total_score("last value", lead_time)?.absolute_error == :value(24.0)
   if not is_right { panic("the report is wrong:\n{report}") }
-  Clock.monotonic() - start
 }
 
 // The two should cost the same. The limit allows for noise.
 fn are_zeros_as_cheap_as_written_ones(title: Str, count: Size, size: Size) -> Bool {
-  written = time_slow_sellers(count, size, true)
-  made_up = tasks.isolated(
-    limits: tasks.Limits { cpu: :total(written * 3) },
-    () => time_slow_sellers(count, size, false),
-  ) catch tasks.StopReport(stop) {
-    Console.print("{title}: {stop}")
-    return false
-  }
-
-  Console.print("{title}: {made_up}, against {written} with the zeros written out")
-  true
-}
-
-fn is_quick<E: Copy>(title: Str, trial: fn() fails E) -> Bool {
-  start = Clock.monotonic()
-  tasks.isolated(limits: limits, () => trial()) catch tasks.StopReport(stop) {
-    Console.print("{title}: {stop}")
-    return false
-  }
-
-  Console.print("{title}: {Clock.monotonic() - start}")
-  true
+  written = time_of(() => try_slow_sellers(count, size, true))
+  passes_within(written * 3, title, () => try_slow_sellers(count, size, false))
 }
 
 // The load is forecast to be the weather of the origin's period, which is the same as its last
