@@ -13,6 +13,7 @@ import ./src/measure
 import ./src/plan
 import ./src/report
 import ./src/scoring
+import ./src/season
 import ./src/series
 import ./src/span
 import ./src/stretch
@@ -39,7 +40,7 @@ pub type Range = forecast.Range
 pub type Answer = forecast.Answer
 pub type Estimate = forecast.Estimate
 pub type TotalAnswer = forecast.Answer<Estimate>
-pub type Season = baselines.Season
+pub type Season = season.Season
 pub type Measure = measure.Measure
 
 pub type Calendar = calendar.Calendar

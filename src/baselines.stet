@@ -2,10 +2,8 @@
 // more than any other.
 import ./forecast { Forecast, Request }
 import ./history { Figure, History }
+import ./season { Season }
 import ./slots { Slots }
-
-// The number of periods in a season, such as 7 for daily figures with a weekly pattern.
-pub type Season = Int where it >= 1
 
 // Repeats the latest known value from before each target.
 pub fn last_value(request: Request) -> List<Forecast> {

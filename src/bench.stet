@@ -1,11 +1,12 @@
 // Runs forecasters over one set of targets, and collects their answers.
-import ./baselines { Season, last_season }
+import ./baselines { last_season }
 import ./forecast {
   Answer, Estimate, Forecast, Horizon, Origin, Reply, Request, answers_for, is_answer_to,
 }
 import ./history { Figure, has_period, is_among }
 import ./plan { Plan, are_asked_by, asks_the_same, is_in_order, is_in_time_order }
 import ./report { Report, is_report_on, report_on }
+import ./season { Season }
 import ./series { Replay, Series, is_known_at }
 import ./span { Span }
 import ./stretch { Stretch }

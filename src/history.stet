@@ -134,6 +134,10 @@ internal spec fn has_period(figures: [Figure], period: Int) -> Bool {
   any figure in figures { figure.period == period }
 }
 
+internal spec fn was_published(log: [Figure], period: Int, moment: Moment) -> Bool {
+  any figure in log { figure.period == period and figure.published <= moment }
+}
+
 // Whether `known` has this figure or a later revision of it.
 pub spec fn has_caught_up_with(known: [Figure], figure: Figure) -> Bool {
   any other in known {

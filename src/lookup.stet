@@ -1,8 +1,7 @@
 // A series that's arranged for reading one period at a time, as of any moment. It's apart from the
 // Series, so that a trial that doesn't need one doesn't pay for it.
-import ./history { Figure }
+import ./history { Figure, was_published }
 import ./series { Series }
-import ./stretch { was_published }
 
 pub type Lookup { figures: List<Figure> }
   claim is_in_revision_order(@figures)

@@ -1,6 +1,6 @@
 // What a trial asks of every method.
-import ./baselines { Season }
 import ./forecast { Horizon, Origin }
+import ./season { Season }
 import ./span { Span }
 
 // Which revision of a period its forecasts are scored against.

@@ -1,9 +1,9 @@
 // The denominator of the scaled error: the mean absolute change between known periods that are one
 // season apart. It's kept up to date as figures are published.
 import math
-import ./baselines { Season }
 import ./history { Figure, has_period }
 import ./measure { Measure, mean }
+import ./season { Season }
 
 // The total is exact, so a revision takes back just what its old value added. With rounding, a
 // series that was revised to be flat would get a tiny scale, and not a zero one.

@@ -1,8 +1,10 @@
 // A series with all of its revisions, and the replay of it through time.
-import ./baselines { Season }
-import ./history { Figure, History, has_caught_up_with, has_learned, has_period, is_among }
+import ./history {
+  Figure, History, has_caught_up_with, has_learned, has_period, is_among, was_published,
+}
+import ./season { Season }
 import ./slots { Slots }
-import ./stretch { Stretch, is_due_zero, was_published }
+import ./stretch { Stretch, is_due_zero }
 
 // A stand-in is a made-up zero whose period's figure was reported later. It's among the figures
 // like any other, but it's no first release.

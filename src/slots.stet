@@ -1,8 +1,8 @@
 // An index of the known periods by their slot, which is their place in the season, such as Sundays.
 // It finds a slot's latest figure at once, however long the slot has gone without one.
 import sorted { SortedMap }
-import ./baselines { Season }
 import ./history { Figure }
+import ./season { Season }
 
 // Each key is a slot and a period. A season of 1 has only one slot, so nothing is kept for it.
 internal type Slots { internal readonly season: Season, periods: SortedMap<(Int, Int), ()> }

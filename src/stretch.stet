@@ -1,5 +1,5 @@
 // A run of periods in which silence means zero, as in a sales log with no row for a quiet day.
-import ./history { Figure }
+import ./history { Figure, was_published }
 
 const longest = 1_000_000
 
@@ -61,10 +61,6 @@ internal fn Stretch.zeros(self, reported: [Figure], due: pure fn(Int) -> Moment)
 }
 
 // The claims above are written in terms of these definitions.
-
-internal spec fn was_published(log: [Figure], period: Int, moment: Moment) -> Bool {
-  any figure in log { figure.period == period and figure.published <= moment }
-}
 
 // It's a 0 in the stretch, published when it was due, for a period with nothing reported by then.
 internal spec fn is_due_zero(
