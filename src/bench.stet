@@ -12,7 +12,7 @@ import ./span { Span }
 import ./stretch { Stretch }
 import ./sums { is_total_answer_to, total_answers_for }
 import ./targets {
-  Settled, Target, has_right_outcome, is_at, is_fair, is_scaled_when_known, is_truth, targets_of,
+  Settled, Target, has_right_outcome, is_at, is_scaled_when_known, is_truth, targets_of,
 }
 import ./totals { Total, is_right_total, is_sum_of, is_total_at, is_total_settled }
 
@@ -423,7 +423,6 @@ spec fn is_laid_out(targets: [Target], series_count: Int, plan: Plan) -> Bool {
 
 spec fn is_settled(target: Target, series: [Series], plan: Plan) -> Bool {
   series.get(target.series) is some(one)
-    and is_fair(target, one.figures)
     and has_right_outcome(target, one, plan.truth)
     and is_scaled_when_known(target, one.figures, plan.season)
 }

@@ -34,7 +34,6 @@ internal fn targets_of(series: Series, index: Size, plan: Plan) -> Settled {
   claim result.targets.size == plan.origins.size * plan.horizons.size
   claim every target in result.targets { target.series == index and target.answers.is_empty() }
   claim every place, target in result.targets { is_at(target, place, plan) }
-  claim every target in result.targets { is_fair(target, series.figures) }
   claim every target in result.targets { has_right_outcome(target, series, plan.truth) }
   claim every target in result.targets { is_scaled_when_known(target, series.figures, plan.season) }
 
@@ -115,20 +114,8 @@ internal spec fn is_at(target: Target, place: Int, plan: Plan) -> Bool {
     and plan.horizons.get(place % plan.horizons.size) == target.horizon
 }
 
-// A truth is a real figure for the right period, of which nothing was published by the origin.
-internal spec fn is_fair(target: Target, log: [Figure]) -> Bool {
-  if target.outcome is :truth(truth) {
-    truth.period == target.origin.period + target.horizon
-      and is_among(truth, log)
-      and every figure in log {
-        figure.period != truth.period or figure.published > target.origin.at
-      }
-  } else {
-    true
-  }
-}
-
-// A target only goes without a truth if its period was already known, or if the log has none.
+// A truth is the revision that the plan asks for, of a period of which nothing was published by the
+// origin. A target only goes without one if its period was already known, or if the log has none.
 internal spec fn has_right_outcome(target: Target, series: Series, truth: Truth) -> Bool {
   log = series.figures
   period = target.origin.period + target.horizon
