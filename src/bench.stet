@@ -12,9 +12,9 @@ import ./span { Span }
 import ./stretch { Stretch }
 import ./sums { is_total_answer_to, total_answers_for }
 import ./targets {
-  Settled, Target, has_right_outcome, is_at, is_scaled_when_known, is_truth, targets_of,
+  Settled, Target, has_right_outcome, is_at, is_scaled_when_known, is_truth, settle_series,
 }
-import ./totals { Total, is_right_total, is_sum_of, is_total_at, is_total_settled }
+import ./totals { Total, is_right_total, is_sum_of_figures, is_total_at, is_total_settled }
 
 // The methods begin with the baselines: "last value", and "last season" if the plan has seasons.
 // The targets and totals are in order of series, then origin, then horizon or span.
@@ -64,7 +64,7 @@ pub fn Bench.new(take series: List<Series>, plan: Plan) -> Bench fails BenchErro
   series_by_name = index_by_name(series)
   check_periods(plan)
   in_order = plan.in_order()
-  Settled { targets, totals } = all_targets(series, in_order)
+  Settled { targets, totals } = settle_all(series, in_order)
   var bench = Bench { series, plan: in_order, methods: [], targets, totals, series_by_name }
   bench.run_baseline("last value", 1)
   if plan.season > 1 { bench.run_baseline("last season", plan.season) }
@@ -80,7 +80,7 @@ fn Bench.run_baseline(edit self, take name: Text, season: Season) fails BenchErr
   @run_with_totals(name, request => Reply { forecasts: last_season(request, season) })
 }
 
-fn all_targets(series: [Series], plan: Plan) -> Settled {
+fn settle_all(series: [Series], plan: Plan) -> Settled {
   proved require is_in_time_order(plan.origins)
 
   claim is_laid_out(result.targets, series.size, plan)
@@ -95,7 +95,7 @@ fn all_targets(series: [Series], plan: Plan) -> Settled {
 
   var all = Settled {}
   for index, one in series {
-    Settled { targets, totals } = targets_of(one, index, plan)
+    Settled { targets, totals } = settle_series(one, index, plan)
     all.targets.append(targets)
     all.totals.append(totals)
   }
@@ -332,7 +332,7 @@ fn ask<E>(request: Request, forecaster: fn(Request) -> Reply fails E) -> Reply f
 
 // In a series with zeros, a period's first release is its first reported figure, however late that
 // came. It's only a made-up zero if nothing was ever reported.
-pub proof fn no_zero_is_released_before_a_report(
+pub proof fn first_release_is_first_report(
   bench: Bench,
   index: Size,
   name: Text,
@@ -353,7 +353,7 @@ pub proof fn no_zero_is_released_before_a_report(
   claim every total in bench.totals {
     if total.series == index { adds_up_first_reports(total, reported) }
   } by {
-    same_parts(total, bench.series[index], reported)
+    parts_are_first_reports(total, bench.series[index], reported)
   }
 
   // Nor does a late period go without a truth.
@@ -365,7 +365,8 @@ pub proof fn no_zero_is_released_before_a_report(
   }
 }
 
-proof fn same_parts(total: Total, series: Series, reported: [Figure]) {
+// If each of a series' first releases is a first report, then so is each part of a total's truth.
+proof fn parts_are_first_reports(total: Total, series: Series, reported: [Figure]) {
   claim if is_right_total(total.outcome, total.origin, total.span, series, :first_release)
       and (every figure in series.figures {
         if is_truth(figure, series, :first_release) { is_first_report(figure, reported) }
@@ -389,7 +390,7 @@ spec fn adds_up_first_reports(total: Total, reported: [Figure]) -> Bool {
 
   :truth(sum) = total.outcome else return true
   any parts: [Figure] {
-    is_sum_of(sum, parts, total.origin, total.span)
+    is_sum_of_figures(sum, parts, total.origin, total.span)
       and every part in parts { is_first_report(part, reported) }
   }
 }

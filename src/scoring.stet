@@ -200,7 +200,7 @@ fn bias<T: Scorable>(cases: [Case<T>], method: Size) -> Measure {
   claim identical(result, bias_over(targets_in(cases), method))
 
   errors = cases.map(case => case.error(method))
-  proof same_total(errors, targets_in(cases), target => error_on(target, method))
+  proof equal_terms_have_equal_sums(errors, targets_in(cases), target => error_on(target, method))
   mean(errors.sum(), errors.size)
 }
 
@@ -210,7 +210,11 @@ fn absolute_error<T: Scorable>(cases: [Case<T>], method: Size) -> Measure {
   claim identical(result, error_over(targets_in(cases), method))
 
   errors = cases.map(case => case.error(method).abs())
-  proof same_total(errors, targets_in(cases), target => error_on(target, method).abs())
+  proof equal_terms_have_equal_sums(
+    errors,
+    targets_in(cases),
+    target => error_on(target, method).abs(),
+  )
   mean(errors.sum(), errors.size)
 }
 
@@ -281,7 +285,7 @@ fn coverage<T: Scorable>(ranged: [Case<T>], method: Size) -> Measure {
   // Nothing says whether a range held a total whose truth overflowed.
   if ranged.any(case => not case.truth.is_finite()) { return :overflowed }
   hits = ranged.map(case => case.held(method))
-  proof same_total(hits, targets_in(ranged), target => held_on(target, method))
+  proof equal_terms_have_equal_sums(hits, targets_in(ranged), target => held_on(target, method))
   mean(hits.sum(), hits.size)
 }
 
@@ -292,7 +296,7 @@ fn range_width<T: Scorable>(ranged: [Case<T>], method: Size) -> Measure {
 
   if not ranged.all(case => case.has_range(method)) { return :undefined }
   widths = ranged.map(case => case.width(method))
-  proof same_total(widths, targets_in(ranged), target => width_on(target, method))
+  proof equal_terms_have_equal_sums(widths, targets_in(ranged), target => width_on(target, method))
   mean(widths.sum(), widths.size)
 }
 
@@ -300,13 +304,17 @@ fn range_width<T: Scorable>(ranged: [Case<T>], method: Size) -> Measure {
 
 spec fn targets_in<T: Scorable>(cases: [Case<T>]) -> [T] { cases.map(case => case.target) }
 
-proof fn same_total<T: Scorable>(values: [F64], targets: [T], value_on: fn(T) -> F64) {
+proof fn equal_terms_have_equal_sums<T: Scorable>(
+  values: [F64],
+  targets: [T],
+  value_on: fn(T) -> F64,
+) {
   require values.size == targets.size
   require every at, value in values { identical(value, value_on(targets[at])) }
 
   claim identical(values.sum(), targets.sum(value_on))
 
   if not values.is_empty() {
-    same_total(values[..values.size - 1], targets[..targets.size - 1], value_on)
+    equal_terms_have_equal_sums(values[..values.size - 1], targets[..targets.size - 1], value_on)
   }
 }

@@ -42,7 +42,7 @@ fn sum_over(
     is_answer_to(parts.get(horizon) else :missing, horizon, forecasts)
   }
 
-  claim is_sum_of(result, span, forecasts)
+  claim is_sum_of_forecasts(result, span, forecasts)
 
   var sum = 0.0, is_whole = true
   for done in 0..span.size() {
@@ -78,7 +78,7 @@ internal spec fn is_total_answer_to(answer: Answer<Estimate>, span: Span, reply:
   opaque
 
   if is_own_total(none, span, reply.totals) {
-    is_sum_of(answer, span, reply.forecasts)
+    is_sum_of_forecasts(answer, span, reply.forecasts)
   } else {
     is_own_total(answer, span, reply.totals)
   }
@@ -99,7 +99,7 @@ spec fn is_own_total(answer: Answer<Estimate>?, span: Span, totals: [TotalForeca
 }
 
 // A sum needs a usable forecast for every horizon of the span, and takes each once, in order.
-spec fn is_sum_of(answer: Answer<Estimate>, span: Span, forecasts: [Forecast]) -> Bool {
+spec fn is_sum_of_forecasts(answer: Answer<Estimate>, span: Span, forecasts: [Forecast]) -> Bool {
   end = span.last + 1
   has_invalid = any horizon in span.first..end { is_answer_to(:invalid, horizon, forecasts) }
   has_missing = any horizon in span.first..end { is_answer_to(:missing, horizon, forecasts) }

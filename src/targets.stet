@@ -5,7 +5,7 @@ import ./measure { Measure }
 import ./plan { Plan, Truth, is_in_time_order }
 import ./scale { Scale, has_pair }
 import ./series { Replay, Series, is_known_at }
-import ./totals { Total, is_total_at, is_total_settled, same_outcome, total_outcome }
+import ./totals { Total, is_total_at, is_total_settled, outcome_is_right_for_series, total_outcome }
 
 // Only a target with a `truth` can be scored. One is `already_known` if its period had any figure
 // at the starting point. Keeping those that were revised later would pick targets by how they
@@ -28,7 +28,7 @@ internal data Settled { targets: List<Target> = [], totals: List<Total> = [] }
 
 // Returns one series' targets and totals, in order of origin and then of horizon or span. They
 // share one replay, which is most of the work for a long history.
-internal fn targets_of(series: Series, index: Size, plan: Plan) -> Settled {
+internal fn settle_series(series: Series, index: Size, plan: Plan) -> Settled {
   proved require is_in_time_order(plan.origins)
 
   claim result.targets.size == plan.origins.size * plan.horizons.size
@@ -60,7 +60,9 @@ internal fn targets_of(series: Series, index: Size, plan: Plan) -> Settled {
 
     scale.learn_all(replay.advance(origin.at))
     measure = scale.measure()
-    proof same_pairs(scale.values, replay.history.figures, series.figures, origin.at, plan.season)
+    proof scale_has_published_pairs(
+      scale.values, replay.history.figures, series.figures, origin.at, plan.season,
+    )
     for horizon in plan.horizons {
       outcome = outcome_of(origin.period + horizon, replay.history, truths)
       target = Target { series: index, origin, horizon, outcome, scale: measure }
@@ -70,7 +72,7 @@ internal fn targets_of(series: Series, index: Size, plan: Plan) -> Settled {
 
     for span in plan.spans {
       outcome = total_outcome(origin, span, replay.history, truths)
-      proof same_outcome(
+      proof outcome_is_right_for_series(
         outcome, origin, span, replay.history.figures, truths.figures, series, plan.truth,
       )
       totals.push(Total { series: index, origin, span, outcome, scale: measure.times(span.size()) })
@@ -179,7 +181,8 @@ internal spec fn are_truths(truths: [Figure], series: Series, truth: Truth) -> B
   }
 }
 
-proof fn same_pairs(
+// A scale that knows just the periods of a history has a pair exactly when one had been published.
+proof fn scale_has_published_pairs(
   values: Map<Int, F64>,
   known: [Figure],
   log: [Figure],

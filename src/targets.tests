@@ -14,7 +14,7 @@ fn sales() -> Series {
 
 fn outcomes(horizons: [Horizon], truth: Truth) -> List<Outcome> {
   plan = Plan { origins: [after(1)], horizons: copy horizons, truth }
-  targets_of(sales(), 0, plan).targets.map(target => target.outcome)
+  settle_series(sales(), 0, plan).targets.map(target => target.outcome)
 }
 
 test "the plan chooses which revision is the truth" {
@@ -31,19 +31,19 @@ test "a period that had a figure isn't a fair target, even if it was revised lat
 test "a period that never gets a figure has no truth" {
   expect outcomes([2], :latest) == [:no_truth]
   plan = Plan { origins: [after(1)], horizons: [1] }
-  expect targets_of(Series("new", []), 0, plan).targets[0].outcome == :no_truth
+  expect settle_series(Series("new", []), 0, plan).targets[0].outcome == :no_truth
 }
 
 test "the scale comes from what was known at the starting point" {
   plan = Plan { origins: [after(0), after(1), after(2)], horizons: [1] }
-  expect targets_of(sales(), 0, plan).targets.map(target => target.scale)
+  expect settle_series(sales(), 0, plan).targets.map(target => target.scale)
     == [:undefined, :value(4.0), :value(5.0)]
 }
 
 test "any figure can be a truth" {
   only = figure(2, 3, each(-1.7e308, -2.5, 0.0, 5e-324, 1.7e308))
   plan = Plan { origins: [after(1)], horizons: [1] }
-  expect targets_of(Series("profit", [only]), 0, plan).targets[0].outcome == :truth(only)
+  expect settle_series(Series("profit", [only]), 0, plan).targets[0].outcome == :truth(only)
 }
 
 // A tenth of the periods come late and a tenth are revised, each at any time up to the last day.
@@ -61,7 +61,7 @@ fn expect_plain_scales(seed: u32, days: Size, season: Int) {
   }
 
   plan = Plan { origins: [days / 2 - 1, days - 2, days].map(after), horizons: [1], season }
-  for target in targets_of(Series("long", log), 0, plan.in_order()).targets {
+  for target in settle_series(Series("long", log), 0, plan.in_order()).targets {
     known = log.filter(one => one.published <= target.origin.at)
     latest = Map.of(known, one => (one.period, one.value))
     changes = latest.filter_map((period, value) => (value - try latest.get(period - season)).abs())

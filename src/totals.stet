@@ -84,7 +84,8 @@ internal spec fn is_right_total(
       }
     }
     :truth(sum) => not was_known and any parts: [Figure] {
-      is_sum_of(sum, parts, origin, span) and every part in parts { is_truth(part, series, truth) }
+      is_sum_of_figures(sum, parts, origin, span)
+        and every part in parts { is_truth(part, series, truth) }
     }
   }
 }
@@ -102,12 +103,12 @@ internal spec fn is_outcome_among(
     :already_known => was_known
     :no_truth => not was_known and has_gap(truths, origin, span)
     :truth(sum) => not was_known and any parts: [Figure] {
-      is_sum_of(sum, parts, origin, span) and every part in parts { is_among(part, truths) }
+      is_sum_of_figures(sum, parts, origin, span) and every part in parts { is_among(part, truths) }
     }
   }
 }
 
-internal spec fn is_sum_of(sum: F64, parts: [Figure], origin: Origin, span: Span) -> Bool {
+internal spec fn is_sum_of_figures(sum: F64, parts: [Figure], origin: Origin, span: Span) -> Bool {
   parts.size == span.size()
     and (every place, part in parts { place_in(span, origin, part) == place })
     and identical(sum, parts.sum(part => part.value))
@@ -140,7 +141,8 @@ internal spec fn is_total_settled(total: Total, series: Series, plan: Plan) -> B
     and (total.scale is not :undefined) == had_pair(series.figures, total.origin.at, plan.season)
 }
 
-internal proof fn same_outcome(
+// An outcome that's right for what was known and for the truths is right for their series.
+internal proof fn outcome_is_right_for_series(
   outcome: Outcome<F64>,
   origin: Origin,
   span: Span,

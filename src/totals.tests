@@ -1,11 +1,11 @@
 import ./samples { after, daily, day, figure, on_time }
 import ./series { Series }
-import ./targets { targets_of }
+import ./targets { settle_series }
 
 // There's an origin after each of the periods.
 fn totals(figures: [Figure], periods: [Int], span: Span, truth: Truth = :latest) -> List<Total> {
   plan = Plan { origins: periods.map(after), spans: [span], truth }
-  targets_of(Series("sales", figures), 0, plan).totals
+  settle_series(Series("sales", figures), 0, plan).totals
 }
 
 test "each period's truth is in the revision that the plan asks for" {
