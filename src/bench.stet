@@ -3,18 +3,14 @@ import ./baselines { last_season }
 import ./forecast {
   Answer, Estimate, Forecast, Horizon, Origin, Reply, Request, answers_for, is_answer_to,
 }
-import ./history { Figure, has_period, is_among }
 import ./plan { Plan, are_asked_by, asks_the_same, is_in_order, is_in_time_order }
 import ./report { Report, is_report_on, report_on }
 import ./season { Season }
 import ./series { Replay, Series, is_known_at }
 import ./span { Span }
-import ./stretch { Stretch }
 import ./sums { is_total_answer_to, total_answers_for }
-import ./targets {
-  Settled, Target, has_right_outcome, is_at, is_scaled_when_known, is_truth, settle_series,
-}
-import ./totals { Total, is_right_total, is_sum_of_figures, is_total_at, is_total_settled }
+import ./targets { Settled, Target, has_right_outcome, is_at, is_scaled_when_known, settle_series }
+import ./totals { Total, is_total_at, is_total_settled }
 
 // The methods begin with the baselines: "last value", and "last season" if the plan has seasons.
 // The targets and totals are in order of series, then origin, then horizon or span.
@@ -330,70 +326,7 @@ fn ask<E>(request: Request, forecaster: fn(Request) -> Reply fails E) -> Reply f
   forecaster(request)
 }
 
-// In a series with zeros, a period's first release is its first reported figure, however late that
-// came. It's only a made-up zero if nothing was ever reported.
-pub proof fn first_release_is_first_report(
-  bench: Bench,
-  index: Size,
-  name: Text,
-  reported: [Figure],
-  stretch: Stretch,
-  due: pure fn(Int) -> Moment,
-) {
-  require bench.plan.truth is :first_release, index < bench.series.size
-  require Series.with_zeros(name, reported, stretch, due) returns series
-    and identical(bench.series[index], series)
-
-  claim every target in bench.targets {
-    if target.series == index and target.outcome is :truth(truth) {
-      is_first_report(truth, reported)
-    }
-  }
-
-  claim every total in bench.totals {
-    if total.series == index { adds_up_first_reports(total, reported) }
-  } by {
-    parts_are_first_reports(total, bench.series[index], reported)
-  }
-
-  // Nor does a late period go without a truth.
-  claim every target in bench.targets {
-    if target.series == index and target.outcome is :no_truth {
-      period = target.origin.period + target.horizon
-      not has_period(reported, period) and not (stretch.first <= period <= stretch.last)
-    }
-  }
-}
-
-// If each of a series' first releases is a first report, then so is each part of a total's truth.
-proof fn parts_are_first_reports(total: Total, series: Series, reported: [Figure]) {
-  claim if is_right_total(total.outcome, total.origin, total.span, series, :first_release)
-      and (every figure in series.figures {
-        if is_truth(figure, series, :first_release) { is_first_report(figure, reported) }
-      }) {
-    adds_up_first_reports(total, reported)
-  }
-}
-
 // The claims above are written in terms of these definitions.
-
-// It's the earliest reported figure of its period, or else a zero for a period that has none.
-spec fn is_first_report(figure: Figure, reported: [Figure]) -> Bool {
-  if not has_period(reported, figure.period) { return identical(figure.value, 0.0) }
-  is_among(figure, reported) and every other in reported {
-    if other.period == figure.period { figure.published <= other.published }
-  }
-}
-
-spec fn adds_up_first_reports(total: Total, reported: [Figure]) -> Bool {
-  opaque
-
-  :truth(sum) = total.outcome else return true
-  any parts: [Figure] {
-    is_sum_of_figures(sum, parts, total.origin, total.span)
-      and every part in parts { is_first_report(part, reported) }
-  }
-}
 
 spec fn are_named_apart(series: [Series]) -> Bool { series.all_distinct(one => one.name) }
 

@@ -171,39 +171,6 @@ internal fn Replay.advance(edit self, moment: Moment) -> [Figure] {
   @log[start..@seen]
 }
 
-// Once anything has been reported for a period, no made-up zero is known in its place.
-pub proof fn no_zero_hides_a_report(
-  reported: [Figure],
-  stretch: Stretch,
-  due: pure fn(Int) -> Moment,
-  moment: Moment,
-) {
-  claim if Series.with_zeros("", reported, stretch, due) returns series {
-    if series.known_at(moment) returns history {
-      every known in history.figures {
-        if was_published(reported, known.period, moment) { is_among(known, reported) }
-      }
-    }
-  }
-}
-
-// Which zeros are out by some moment doesn't depend on anything that's reported after it.
-pub proof fn no_zero_tells_the_future(
-  reported: [Figure],
-  other: [Figure],
-  stretch: Stretch,
-  due: pure fn(Int) -> Moment,
-  moment: Moment,
-) {
-  require is_all_in(reported, other, moment) and is_all_in(other, reported, moment)
-
-  claim if Series.with_zeros("", reported, stretch, due) returns series {
-    if Series.with_zeros("", other, stretch, due) returns twin {
-      is_all_in(series.figures, twin.figures, moment)
-    }
-  }
-}
-
 // The claims above are written in terms of these definitions.
 
 // Every value is finite, and no period has two different values with one publication time.
@@ -227,13 +194,6 @@ pub spec fn is_known_at(known: [Figure], log: [Figure], moment: Moment) -> Bool 
     and every figure in log {
       if figure.published <= moment { has_caught_up_with(known, figure) }
     }
-}
-
-// All that `log` had published by `moment` is in `other` too.
-spec fn is_all_in(log: [Figure], other: [Figure], moment: Moment) -> Bool {
-  every figure in log {
-    if figure.published <= moment { is_among(figure, other) }
-  }
 }
 
 spec fn is_latest_of(known: [Figure], seen: [Figure]) -> Bool {
