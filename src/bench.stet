@@ -3,14 +3,17 @@ import ./baselines { last_season }
 import ./forecast {
   Answer, Estimate, Forecast, Horizon, Origin, Reply, Request, answers_for, is_answer_to,
 }
-import ./plan { Plan, are_asked_by, asks_the_same, is_in_order, is_in_time_order }
+import ./plan { Plan, are_asked_by, asks_the_same, is_in_order }
 import ./report { Report, is_report_on, report_on }
 import ./season { Season }
 import ./series { Replay, Series, is_known_at }
+import ./settling {
+  Settled, are_totals_laid_out, is_laid_out, is_settled, is_settled_in, settle_all,
+}
 import ./span { Span }
 import ./sums { is_total_answer_to, total_answers_for }
-import ./targets { Settled, Target, has_right_outcome, is_at, is_scaled_when_known, settle_series }
-import ./totals { Total, is_total_at, is_total_settled }
+import ./targets { Target }
+import ./totals { Total }
 
 // The methods begin with the baselines: "last value", and "last season" if the plan has seasons.
 // The targets and totals are in order of series, then origin, then horizon or span.
@@ -74,29 +77,6 @@ fn Bench.run_baseline(edit self, take name: Text, season: Season) fails BenchErr
   claim succeeds and has_one_more_method(self, old self, old name)
 
   @run_with_totals(name, request => Reply { forecasts: last_season(request, season) })
-}
-
-fn settle_all(series: [Series], plan: Plan) -> Settled {
-  proved require is_in_time_order(plan.origins)
-
-  claim is_laid_out(result.targets, series.size, plan)
-  claim every target in result.targets {
-    is_settled(target, series, plan) and target.answers.is_empty()
-  }
-
-  claim are_totals_laid_out(result.totals, series.size, plan)
-  claim every total in result.totals {
-    is_settled_in(total, series, plan) and total.answers.is_empty()
-  }
-
-  var all = Settled {}
-  for index, one in series {
-    Settled { targets, totals } = settle_series(one, index, plan)
-    all.targets.append(targets)
-    all.totals.append(totals)
-  }
-
-  all
 }
 
 // Forecasters and reports tell series apart by their names.
@@ -345,32 +325,6 @@ spec fn has_room(plan: Plan) -> Bool {
 
 spec fn baselines_of(plan: Plan) -> [Text] {
   if plan.season == 1 { ["last value"] } else { ["last value", "last season"] }
-}
-
-spec fn is_laid_out(targets: [Target], series_count: Int, plan: Plan) -> Bool {
-  per_series = plan.origins.size * plan.horizons.size
-  targets.size == series_count * per_series and every at, target in targets {
-    place = at - target.series * per_series
-    0 <= place < per_series and is_at(target, place, plan)
-  }
-}
-
-spec fn is_settled(target: Target, series: [Series], plan: Plan) -> Bool {
-  series.get(target.series) is some(one)
-    and has_right_outcome(target, one, plan.truth)
-    and is_scaled_when_known(target, one.figures, plan.season)
-}
-
-spec fn are_totals_laid_out(totals: [Total], series_count: Int, plan: Plan) -> Bool {
-  per_series = plan.origins.size * plan.spans.size
-  totals.size == series_count * per_series and every at, total in totals {
-    place = at - total.series * per_series
-    0 <= place < per_series and is_total_at(total, place, plan)
-  }
-}
-
-spec fn is_settled_in(total: Total, series: [Series], plan: Plan) -> Bool {
-  series.get(total.series) is some(one) and is_total_settled(total, one, plan)
 }
 
 spec fn is_fair_request(request: Request, series: [Series], plan: Plan) -> Bool {

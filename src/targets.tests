@@ -1,5 +1,7 @@
 import random
+import ./plan { Plan }
 import ./samples { after, day, figure }
+import ./settling { settle_series }
 
 fn sales() -> Series {
   Series("sales", [

@@ -1,4 +1,4 @@
-// The totals to be forecast. Like targets, they're settled before any method runs.
+// A span of periods to be forecast together, and what its truth is.
 import ./forecast { Answer, Estimate, Origin }
 import ./history { Figure, History, is_among }
 import ./measure { Measure }

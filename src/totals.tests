@@ -1,6 +1,6 @@
 import ./samples { after, daily, day, figure, on_time }
 import ./series { Series }
-import ./targets { settle_series }
+import ./settling { settle_series }
 
 // There's an origin after each of the periods.
 fn totals(figures: [Figure], periods: [Int], span: Span, truth: Truth = :latest) -> List<Total> {
