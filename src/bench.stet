@@ -2,13 +2,12 @@
 import ./asking { ask, collect_answers, is_fair_request, was_answered, was_total_answered }
 import ./baselines { last_season }
 import ./forecast { Answer, Estimate, Forecast, Origin, Reply, Request }
+import ./layout { of_series }
 import ./plan { Plan, asks_the_same, is_in_order }
 import ./report { Report, is_report_on, report_on }
 import ./season { Season }
 import ./series { Series }
-import ./settling {
-  Settled, are_totals_laid_out, is_laid_out, is_settled, is_settled_in, settle_all,
-}
+import ./settling { Settled, are_settled, settle_all }
 import ./targets { Target }
 import ./totals { Total }
 
@@ -25,14 +24,9 @@ pub type Bench {
 }
   claim is_index_of(@series_by_name, @series)
   claim is_in_order(@plan)
-  // There's one target for each series, origin and horizon.
-  claim is_laid_out(@targets, @series.size, @plan)
-  claim every target in @targets { is_settled(target, @series, @plan) }
-  // Every method has an answer on record for every target, even if that's "missing".
+  claim are_settled(@targets, @series, @plan) and are_settled(@totals, @series, @plan)
+  // Every method has an answer on record for every target and total, even if that's "missing".
   claim every target in @targets { target.answers.size == @methods.size }
-  // The same goes for totals.
-  claim are_totals_laid_out(@totals, @series.size, @plan)
-  claim every total in @totals { is_settled_in(total, @series, @plan) }
   claim every total in @totals { total.answers.size == @methods.size }
 
 pub type BenchError = repeated_series(Text) | repeated_method(Text) | period_too_large(Origin)
@@ -212,10 +206,8 @@ pub fn Bench.report_for(self, series: Str) -> Report? {
   }
 
   index = try @series_by_name.get(series)
-  targets = @targets.chunk(index, @plan.origins.size * @plan.horizons.size)
-  proof chunk_is_series(@targets, @series.size, @plan, index)
-  totals = @totals.chunk(index, @plan.origins.size * @plan.spans.size)
-  proof totals_chunk_is_series(@totals, @series.size, @plan, index)
+  targets = of_series(@targets, index, @series.size, @plan)
+  totals = of_series(@totals, index, @series.size, @plan)
   report_on(targets, totals, @plan, @methods, @baseline_count)
 }
 
@@ -281,34 +273,4 @@ spec fn was_last_method_heard(bench: Bench) -> Bool {
     and every total in bench.totals {
       was_total_answered(total.answers[last], bench.series[total.series], total.origin, total.span)
     }
-}
-
-// One series' targets are all together, so report_for needn't search for them.
-proof fn chunk_is_series(targets: [Target], series_count: Int, plan: Plan, index: Int) {
-  require is_laid_out(targets, series_count, plan), 0 <= index < series_count
-
-  spec start = index * (plan.origins.size * plan.horizons.size)
-  spec end = start + plan.origins.size * plan.horizons.size
-
-  claim 0 <= start <= end <= targets.size
-  claim identical(targets[start..end], targets.filter(target => target.series == index))
-
-  // The filter keeps all of this chunk, and nothing on either side of it.
-  prove every at, target in targets { (target.series == index) == (start <= at < end) }
-  filter_none(targets[..start], target => target.series == index)
-  filter_all(targets[start..end], target => target.series == index)
-}
-
-// So are its totals.
-proof fn totals_chunk_is_series(totals: [Total], series_count: Int, plan: Plan, index: Int) {
-  require are_totals_laid_out(totals, series_count, plan), 0 <= index < series_count
-
-  spec start = index * (plan.origins.size * plan.spans.size)
-  spec end = start + plan.origins.size * plan.spans.size
-
-  claim 0 <= start <= end <= totals.size
-  claim identical(totals[start..end], totals.filter(total => total.series == index))
-
-  filter_none(totals[..start], total => total.series == index)
-  filter_all(totals[start..end], total => total.series == index)
 }

@@ -1,28 +1,21 @@
 // Works out every target and total. That's done before any method runs, so no method can affect
 // them.
 import ./history { Figure, History, has_period }
+import ./layout { is_at, is_laid_out, per_series }
 import ./plan { Plan, Truth, is_in_time_order }
+import ./question { Question }
 import ./scale { Scale, has_pair }
 import ./series { Replay, Series, is_known_at }
-import ./targets {
-  Target, are_truths, had_pair, has_right_outcome, is_at, is_scaled_when_known, outcome_of,
-}
-import ./totals { Total, is_total_at, is_total_settled, outcome_is_right_for_series, total_outcome }
+import ./targets { Target, are_truths, had_pair, has_right_outcome, outcome_of }
+import ./totals { Total, outcome_is_right_for_series, total_outcome }
 
 internal data Settled { targets: List<Target> = [], totals: List<Total> = [] }
 
 internal fn settle_all(series: [Series], plan: Plan) -> Settled {
   proved require is_in_time_order(plan.origins)
 
-  claim is_laid_out(result.targets, series.size, plan)
-  claim every target in result.targets {
-    is_settled(target, series, plan) and target.answers.is_empty()
-  }
-
-  claim are_totals_laid_out(result.totals, series.size, plan)
-  claim every total in result.totals {
-    is_settled_in(total, series, plan) and total.answers.is_empty()
-  }
+  claim are_settled(result.targets, series, plan) and are_settled(result.totals, series, plan)
+  claim is_unanswered(result)
 
   var all = Settled {}
   for index, one in series {
@@ -39,16 +32,11 @@ internal fn settle_all(series: [Series], plan: Plan) -> Settled {
 internal fn settle_series(series: Series, index: Size, plan: Plan) -> Settled {
   proved require is_in_time_order(plan.origins)
 
-  claim result.targets.size == plan.origins.size * plan.horizons.size
-  claim every target in result.targets { target.series == index and target.answers.is_empty() }
-  claim every place, target in result.targets { is_at(target, place, plan) }
-  claim every target in result.targets { has_right_outcome(target, series, plan.truth) }
-  claim every target in result.targets { is_scaled_when_known(target, series.figures, plan.season) }
-
-  claim result.totals.size == plan.origins.size * plan.spans.size
-  claim every total in result.totals { total.series == index and total.answers.is_empty() }
-  claim every place, total in result.totals { is_total_at(total, place, plan) }
-  claim every total in result.totals { is_total_settled(total, series, plan) }
+  claim result.targets.size == per_series<Target>(plan)
+  claim result.totals.size == per_series<Total>(plan)
+  claim are_settled_for(result.targets, series, index, plan)
+  claim are_settled_for(result.totals, series, index, plan)
+  claim is_unanswered(result)
 
   truths = truths_of(series, plan.truth)
   var replay = Replay(series), scale = Scale(plan.season)
@@ -60,6 +48,8 @@ internal fn settle_series(series: Series, index: Size, plan: Plan) -> Settled {
 
     invariant targets.size == done * plan.horizons.size
     invariant totals.size == done * plan.spans.size
+    invariant are_settled_for(targets, series, index, plan)
+    invariant are_settled_for(totals, series, index, plan)
 
     // The scale knows just the periods that a forecaster would.
     invariant every period: Int {
@@ -72,6 +62,8 @@ internal fn settle_series(series: Series, index: Size, plan: Plan) -> Settled {
       scale.values, replay.history.figures, series.figures, origin.at, plan.season,
     )
     for horizon in plan.horizons {
+      invariant are_settled_for(targets, series, index, plan)
+
       outcome = outcome_of(origin.period + horizon, replay.history, truths)
       target = Target { series: index, origin, horizon, outcome, scale: measure }
       prove has_right_outcome(target, series, plan.truth)
@@ -79,6 +71,8 @@ internal fn settle_series(series: Series, index: Size, plan: Plan) -> Settled {
     }
 
     for span in plan.spans {
+      invariant are_settled_for(totals, series, index, plan)
+
       outcome = total_outcome(origin, span, replay.history, truths)
       proof outcome_is_right_for_series(
         outcome, origin, span, replay.history.figures, truths.figures, series, plan.truth,
@@ -120,28 +114,26 @@ proof fn scale_has_published_pairs(
 
 // The claims above are written in terms of these definitions.
 
-internal spec fn is_laid_out(targets: [Target], series_count: Int, plan: Plan) -> Bool {
-  per_series = plan.origins.size * plan.horizons.size
-  targets.size == series_count * per_series and every at, target in targets {
-    place = at - target.series * per_series
-    0 <= place < per_series and is_at(target, place, plan)
+// There's one for each series, origin and horizon or span. Each is settled from its own series.
+internal spec fn are_settled<Q: Question>(questions: [Q], series: [Series], plan: Plan) -> Bool {
+  is_laid_out(questions, series.size, plan) and every question in questions {
+    series.get(question.series()) is some(one) and question.is_settled(one, plan)
   }
 }
 
-internal spec fn is_settled(target: Target, series: [Series], plan: Plan) -> Bool {
-  series.get(target.series) is some(one)
-    and has_right_outcome(target, one, plan.truth)
-    and is_scaled_when_known(target, one.figures, plan.season)
+// Each is of the series at `index`, is settled from it, and is in its place among that one's.
+spec fn are_settled_for<Q: Question>(
+  questions: [Q],
+  series: Series,
+  index: Int,
+  plan: Plan,
+) -> Bool {
+  (every question in questions {
+    question.series() == index and question.is_settled(series, plan)
+  }) and every place, question in questions { is_at(question, place, plan) }
 }
 
-internal spec fn are_totals_laid_out(totals: [Total], series_count: Int, plan: Plan) -> Bool {
-  per_series = plan.origins.size * plan.spans.size
-  totals.size == series_count * per_series and every at, total in totals {
-    place = at - total.series * per_series
-    0 <= place < per_series and is_total_at(total, place, plan)
-  }
-}
-
-internal spec fn is_settled_in(total: Total, series: [Series], plan: Plan) -> Bool {
-  series.get(total.series) is some(one) and is_total_settled(total, one, plan)
+internal spec fn is_unanswered(settled: Settled) -> Bool {
+  (every target in settled.targets { target.answers.is_empty() })
+    and every total in settled.totals { total.answers.is_empty() }
 }

@@ -39,11 +39,11 @@ internal fn outcome_of(period: Int, known: History, truths: History) -> Outcome 
 
 // The claims above are written in terms of these definitions.
 
-// Whether the target belongs at this place among its series' targets.
-internal spec fn is_at(target: Target, place: Int, plan: Plan) -> Bool {
-  not plan.horizons.is_empty()
-    and plan.origins.get(place / plan.horizons.size) == target.origin
-    and plan.horizons.get(place % plan.horizons.size) == target.horizon
+// It has the right outcome, and a scale exactly when two periods a season apart had been published
+// by its origin.
+internal spec fn is_target_settled(target: Target, series: Series, plan: Plan) -> Bool {
+  has_right_outcome(target, series, plan.truth)
+    and (target.scale is not :undefined) == had_pair(series.figures, target.origin.at, plan.season)
 }
 
 // A truth is the revision that the plan asks for, of a period of which nothing was published by the
@@ -64,11 +64,6 @@ internal spec fn has_right_outcome(target: Target, series: Series, truth: Truth)
     :no_truth => not was_known and not can_be_scored
     :truth(figure) => not was_known and figure.period == period and is_truth(figure, series, truth)
   }
-}
-
-// A target has a scale exactly when two periods a season apart had been published by its origin.
-internal spec fn is_scaled_when_known(target: Target, log: [Figure], season: Int) -> Bool {
-  (target.scale is not :undefined) == had_pair(log, target.origin.at, season)
 }
 
 internal spec fn had_pair(log: [Figure], moment: Moment, season: Int) -> Bool {

@@ -54,13 +54,6 @@ internal fn total_outcome(
 
 // The claims above, and those about a bench's totals, are written in terms of these definitions.
 
-// Whether the total belongs at this place among its series' totals.
-internal spec fn is_total_at(total: Total, place: Int, plan: Plan) -> Bool {
-  not plan.spans.is_empty()
-    and plan.origins.get(place / plan.spans.size) == total.origin
-    and plan.spans.get(place % plan.spans.size) == total.span
-}
-
 // A total only has a truth if nothing about any of its periods was published by the origin. That's
 // then the sum of one figure for each period, in order and in the revision that the plan asks for.
 internal spec fn is_right_total(

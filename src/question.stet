@@ -1,0 +1,86 @@
+// A question is a target or a total. Callers see those as two types, but a bench keeps both in the
+// same way, so the code and the claims for that are written once, for any Question.
+import ./forecast { Horizon, Origin }
+import ./plan { Plan }
+import ./series { Series }
+import ./span { Span }
+import ./targets { Target, is_target_settled }
+import ./totals { Total, is_total_settled }
+
+internal trait Question: Copy + Owned {
+  type Ahead: Plain + Key  // How far ahead it looks, which is a Horizon or a Span.
+
+  // Returns the plan's horizons, or its spans.
+  listed_in(plan: Plan) -> [Self.Ahead] uses nothing
+
+  series(self) -> Size uses nothing
+  origin(self) -> Origin uses nothing
+  ahead(self) -> Self.Ahead uses nothing
+
+  spec is_settled(self, series: Series, plan: Plan) -> Bool
+}
+
+// The claims see a question through these functions too, so each has its own claim.
+Target is Question {
+  Ahead = Horizon
+
+  fn listed_in(plan: Plan) -> [Horizon] {
+    claim identical(result, plan.horizons)
+
+    plan.horizons
+  }
+
+  fn series(self) -> Size {
+    claim result == @series
+
+    @series
+  }
+
+  fn origin(self) -> Origin {
+    claim result == @origin
+
+    @origin
+  }
+
+  fn ahead(self) -> Horizon {
+    claim result == @horizon
+
+    @horizon
+  }
+
+  spec fn is_settled(self, series: Series, plan: Plan) -> Bool {
+    is_target_settled(self, series, plan)
+  }
+}
+
+Total is Question {
+  Ahead = Span
+
+  fn listed_in(plan: Plan) -> [Span] {
+    claim identical(result, plan.spans)
+
+    plan.spans
+  }
+
+  fn series(self) -> Size {
+    claim result == @series
+
+    @series
+  }
+
+  fn origin(self) -> Origin {
+    claim result == @origin
+
+    @origin
+  }
+
+  fn ahead(self) -> Span {
+    claim result == @span
+
+    @span
+  }
+
+  spec fn is_settled(self, series: Series, plan: Plan) -> Bool {
+    is_total_settled(self, series, plan)
+  }
+}
