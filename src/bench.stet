@@ -1,8 +1,8 @@
 // Runs forecasters over one set of targets, and collects their answers.
 import ./asking { ask, collect_answers, is_fair_request, was_answered, was_total_answered }
 import ./baselines { last_season }
-import ./forecast { Answer, Estimate, Forecast, Origin, Reply, Request }
-import ./layout { of_series }
+import ./forecast { Forecast, Origin, Reply, Request }
+import ./layout { file_answers, have_one_more_answer, of_series }
 import ./plan { Plan, asks_the_same, is_in_order }
 import ./report { Report, is_report_on, report_on }
 import ./season { Season }
@@ -151,33 +151,9 @@ pub fn Bench.run_with_totals<E>(
 
   if @methods.has(name) { fail BenchError.repeated_method(name) }
   (answers, total_answers) = collect_answers(@series, @plan, forecaster)
-  per_series = @plan.origins.size * @plan.horizons.size
-  for at, edit target in @targets {
-    invariant @targets.size == old @targets.size
-    invariant every done in 0..at { has_one_more_answer(@targets[done], (old @targets)[done]) }
-    invariant every left in at..@targets.size { identical(@targets[left], (old @targets)[left]) }
-    invariant every one in @targets[..at] {
-      was_answered(one.answers[@methods.size], @series[one.series], one.origin, one.horizon)
-    }
-
-    target.answers.push(answers[target.series][at - target.series * per_series])
-  }
-
-  file_under_totals(edit @totals, total_answers, @plan.origins.size * @plan.spans.size)
+  file_answers(edit @targets, answers, @plan)
+  file_answers(edit @totals, total_answers, @plan)
   @methods.push(name)
-}
-
-// `answers` has a row for each series, in its totals' order.
-fn file_under_totals(edit totals: [Total], answers: [List<Answer<Estimate>>], per_series: Int) {
-  claim every at, total in totals {
-    has_gained(total, (old totals)[at])
-      and answers.get(total.series)?.get(at - total.series * per_series) is some(answer)
-      and identical(total.answers[total.answers.size - 1], answer)
-  }
-
-  for at, edit total in totals {
-    total.answers.push(answers[total.series][at - total.series * per_series])
-  }
 }
 
 // Compares all the methods so far, over all the series together. If those are in different units,
@@ -240,27 +216,8 @@ spec fn has_one_more_method(bench: Bench, before: Bench, name: Text) -> Bool {
     totals: bench.totals,
   })
     and bench.methods == before.methods + [name]
-    and bench.targets.size == before.targets.size
-    and (every at, target in bench.targets { has_one_more_answer(target, before.targets[at]) })
-    and bench.totals.size == before.totals.size
-    and every at, total in bench.totals { has_gained(total, before.totals[at]) }
-}
-
-// It has one more answer, and is otherwise the same.
-spec fn has_gained(total: Total, before: Total) -> Bool {
-  identical(total, Total { ..before, answers: total.answers })
-    and total.answers.size == before.answers.size + 1
-    and identical(total.answers[..before.answers.size], before.answers)
-}
-
-spec fn has_one_more_answer(target: Target, before: Target) -> Bool {
-  target.series == before.series
-    and target.origin == before.origin
-    and target.horizon == before.horizon
-    and identical(target.outcome, before.outcome)
-    and identical(target.scale, before.scale)
-    and target.answers.size == before.answers.size + 1
-    and identical(target.answers[..before.answers.size], before.answers)
+    and have_one_more_answer(bench.targets, before.targets)
+    and have_one_more_answer(bench.totals, before.totals)
 }
 
 // Every answer of the last method is one that its forecaster gave.

@@ -1,5 +1,5 @@
 import ./baselines { last_value }
-import ./forecast { Origin }
+import ./forecast { Answer, Estimate, Origin }
 import ./history { Figure }
 import ./samples { after, day, figure, on_time }
 import ./span { Span }

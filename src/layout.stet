@@ -1,6 +1,24 @@
 // The order that a bench keeps its questions in: by series, then origin, then horizon or span.
+import ./forecast { Answer }
 import ./plan { Plan }
 import ./question { Question }
+
+// One method's answers. There's a row for each series, which is in the order of its questions.
+internal type Rows<Given> = List<List<Answer<Given>>>
+
+// Adds each answer to the question that's in its place.
+internal fn file_answers<Q: Question>(edit questions: [Q], rows: Rows<Q.Given>, plan: Plan) {
+  claim have_one_more_answer(questions, old questions)
+  claim every at, question in questions {
+    rows.get(question.series())?.get(at - question.series() * per_series<Q>(plan)) is some(answer)
+      and identical(question.answers()[question.answers().size - 1], answer)
+  }
+
+  row_size = plan.origins.size * Q.listed_in(plan).size
+  for at, edit question in questions {
+    question.add_answer(rows[question.series()][at - question.series() * row_size])
+  }
+}
 
 // One series' questions are all together, so this needn't search for them.
 internal fn of_series<Q: Question>(
@@ -54,4 +72,14 @@ internal spec fn is_at<Q: Question>(question: Q, place: Int, plan: Plan) -> Bool
   not listed.is_empty()
     and plan.origins.get(place / listed.size) == question.origin()
     and listed.get(place % listed.size) == question.ahead()
+}
+
+// Each has one more answer, and is otherwise the same.
+internal spec fn have_one_more_answer<Q: Question>(questions: [Q], before: [Q]) -> Bool {
+  questions.size == before.size and every at, question in questions {
+    earlier = before[at].answers()
+    question.only_differs_in_answers(before[at])
+      and question.answers().size == earlier.size + 1
+      and identical(question.answers()[..earlier.size], earlier)
+  }
 }

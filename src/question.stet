@@ -1,6 +1,6 @@
 // A question is a target or a total. Callers see those as two types, but a bench keeps both in the
 // same way, so the code and the claims for that are written once, for any Question.
-import ./forecast { Horizon, Origin }
+import ./forecast { Answer, Estimate, Forecast, Horizon, Origin }
 import ./plan { Plan }
 import ./series { Series }
 import ./span { Span }
@@ -8,7 +8,8 @@ import ./targets { Target, is_target_settled }
 import ./totals { Total, is_total_settled }
 
 internal trait Question: Copy + Owned {
-  type Ahead: Plain + Key  // How far ahead it looks, which is a Horizon or a Span.
+  type Ahead: Plain + Key   // How far ahead it looks, which is a Horizon or a Span.
+  type Given: Copy + Owned  // What a usable answer to it holds.
 
   // Returns the plan's horizons, or its spans.
   listed_in(plan: Plan) -> [Self.Ahead] uses nothing
@@ -16,13 +17,17 @@ internal trait Question: Copy + Owned {
   series(self) -> Size uses nothing
   origin(self) -> Origin uses nothing
   ahead(self) -> Self.Ahead uses nothing
+  add_answer(edit self, take answer: Answer<Self.Given>) uses nothing
 
   spec is_settled(self, series: Series, plan: Plan) -> Bool
+  spec answers(self) -> [Answer<Self.Given>]
+  spec only_differs_in_answers(self, other: Self) -> Bool
 }
 
 // The claims see a question through these functions too, so each has its own claim.
 Target is Question {
   Ahead = Horizon
+  Given = Forecast
 
   fn listed_in(plan: Plan) -> [Horizon] {
     claim identical(result, plan.horizons)
@@ -48,13 +53,22 @@ Target is Question {
     @horizon
   }
 
+  fn add_answer(edit self, take answer: Answer<Forecast>) { @answers.push(answer) }
+
   spec fn is_settled(self, series: Series, plan: Plan) -> Bool {
     is_target_settled(self, series, plan)
+  }
+
+  spec fn answers(self) -> [Answer<Forecast>] { @answers }
+
+  spec fn only_differs_in_answers(self, other: Target) -> Bool {
+    identical(self, Target { ..other, answers: @answers })
   }
 }
 
 Total is Question {
   Ahead = Span
+  Given = Estimate
 
   fn listed_in(plan: Plan) -> [Span] {
     claim identical(result, plan.spans)
@@ -80,7 +94,15 @@ Total is Question {
     @span
   }
 
+  fn add_answer(edit self, take answer: Answer<Estimate>) { @answers.push(answer) }
+
   spec fn is_settled(self, series: Series, plan: Plan) -> Bool {
     is_total_settled(self, series, plan)
+  }
+
+  spec fn answers(self) -> [Answer<Estimate>] { @answers }
+
+  spec fn only_differs_in_answers(self, other: Total) -> Bool {
+    identical(self, Total { ..other, answers: @answers })
   }
 }
