@@ -1,87 +1,58 @@
 // Replays history to a forecaster, and collects its answers.
-import ./forecast { Answer, Estimate, Horizon, Origin, Reply, Request, answers_for, is_answer_to }
+import ./forecast { Answer, Estimate, Forecast, Origin, Reply, Request, answers_for }
+import ./layout { Rows }
 import ./plan { Plan, are_asked_by, is_in_order }
+import ./question { Question }
 import ./series { Replay, Series, is_known_at }
-import ./span { Span }
-import ./sums { is_total_answer_to, total_answers_for }
+import ./sums { total_answers_for }
+import ./targets { Target }
+import ./totals { Total }
 
-// Returns each series' answers, in its targets' order and in its totals'. All the series move
-// through time together, so even a forecaster that remembers its earlier calls has seen nothing
-// from after its starting point.
+// All that one method said.
+internal data Answers { to_targets: Rows<Forecast>, to_totals: Rows<Estimate> }
+
+fn Answers.new(series_count: Size) -> Answers {
+  Answers {
+    to_targets: List.filled(series_count, List<Answer>()),
+    to_totals: List.filled(series_count, List<Answer<Estimate>>()),
+  }
+}
+
+// Takes in the reply about one series from its next origin.
+fn Answers.add(edit self, series: Size, reply: Reply, plan: Plan) {
+  @to_targets[series].append(answers_for(plan.horizons, reply.forecasts))
+  @to_totals[series].append(total_answers_for(plan.spans, reply))
+}
+
+// All the series move through time together, so even a forecaster that remembers its earlier calls
+// has seen nothing from after its starting point.
 internal fn collect_answers<E>(
   series: [Series],
   plan: Plan,
   forecaster: fn(Request) -> Reply fails E,
-) -> (List<List<Answer>>, List<List<Answer<Estimate>>>) fails E {
+) -> Answers fails E {
   proved require is_in_order(plan)
 
   claim fails == (ask failed _)
-  claim if succeeds { ask.calls.size == plan.origins.size * series.size }
-  claim if succeeds {
-    result.0.size == series.size and every at, row in result.0 {
-      row.size == plan.origins.size * plan.horizons.size and were_answered(row, series[at], plan)
-    }
-  }
-
-  claim if succeeds {
-    result.1.size == series.size and every at, row in result.1 {
-      row.size == plan.origins.size * plan.spans.size
-        and were_totals_answered(row, series[at], plan)
-    }
-  }
+  claim if succeeds { has_collected(result, series, plan, plan.origins.size, 0) }
 
   horizons = plan.asked_horizons()
   var replays = series.map(one => Replay(one, plan.season))
-  var answers = List.filled(series.size, List<Answer>())
-  var total_answers = List.filled(series.size, List<Answer<Estimate>>())
+  var answers = Answers(series.size)
   for done, origin in plan.origins {
-    invariant ask.calls.size == done * series.size
-    invariant every replay in replays {
-      every known in replay.history.figures {
-        done > 0 and known.published <= plan.origins[done - 1].at
-      }
-    }
-
-    invariant every ask(earlier, _) returned _ {
-      done > 0 and earlier.origin.at <= plan.origins[done - 1].at
-    }
-
-    invariant every i, row in answers {
-      row.size == done * plan.horizons.size and were_answered(row, series[i], plan)
-    }
-
-    invariant every i, row in total_answers {
-      row.size == done * plan.spans.size and were_totals_answered(row, series[i], plan)
-    }
+    invariant has_collected(answers, series, plan, done, 0)
+    invariant has_only_reached(done, plan.origins, replays)
 
     for at, one in series {
-      invariant ask.calls.size == done * series.size + at
-      invariant every i, row in answers {
-        row.size == (if i < at { done + 1 } else { done }) * plan.horizons.size
-          and were_answered(row, series[i], plan)
-      }
-
-      invariant every i, row in total_answers {
-        row.size == (if i < at { done + 1 } else { done }) * plan.spans.size
-          and were_totals_answered(row, series[i], plan)
-      }
+      invariant has_collected(answers, series, plan, done, at)
 
       _ = replays[at].advance(origin.at)
       request = Request(one, origin, horizons, plan.spans, replays[at].history, replays[at].slots)
-      reply = ask(request, forecaster)
-      fresh = answers_for(plan.horizons, reply.forecasts)
-      prove every nth, answer in fresh { was_answered(answer, one, origin, plan.horizons[nth]) }
-      answers[at].append(fresh)
-      prove were_answered(answers[at], one, plan)
-
-      sums = total_answers_for(plan.spans, reply)
-      prove every nth, answer in sums { was_total_answered(answer, one, origin, plan.spans[nth]) }
-      total_answers[at].append(sums)
-      prove were_totals_answered(total_answers[at], one, plan)
+      answers.add(at, ask(request, forecaster), plan)
     }
   }
 
-  (answers, total_answers)
+  answers
 }
 
 // A claim can't name the calls of a closure, so they all go through here.
@@ -98,47 +69,54 @@ internal spec fn is_fair_request(request: Request, series: [Series], plan: Plan)
   }
 }
 
+// Neither the replays nor the requests so far have gone past the first `done` origins.
+spec fn has_only_reached(done: Int, origins: [Origin], replays: [Replay]) -> Bool {
+  (every replay in replays {
+    every known in replay.history.figures { done > 0 and known.published <= origins[done - 1].at }
+  }) and every ask(earlier, _) returned _ { done > 0 and earlier.origin.at <= origins[done - 1].at }
+}
+
+// The forecaster was asked about every series from the first `done` origins, and about the first
+// `at` series from the next one. These are just its answers.
+spec fn has_collected(answers: Answers, series: [Series], plan: Plan, done: Int, at: Int) -> Bool {
+  ask.calls.size == done * series.size + at
+    and are_rows_filled<Target>(answers.to_targets, series, plan, done, at)
+    and are_rows_filled<Total>(answers.to_totals, series, plan, done, at)
+}
+
+spec fn are_rows_filled<Q: Question>(
+  rows: Rows<Q.Given>,
+  series: [Series],
+  plan: Plan,
+  done: Int,
+  at: Int,
+) -> Bool {
+  rows.size == series.size and every index, row in rows {
+    row.size == (if index < at { done + 1 } else { done }) * Q.listed_in(plan).size
+      and were_answered<Q>(row, series[index], plan)
+  }
+}
+
+// Each answer in one series' row was given for the origin, and the horizon or span, of its place.
+spec fn were_answered<Q: Question>(row: [Answer<Q.Given>], series: Series, plan: Plan) -> Bool {
+  listed = Q.listed_in(plan)
+  every place, answer in row {
+    not listed.is_empty()
+      and plan.origins.get(place / listed.size) is some(origin)
+      and was_answered<Q>(answer, series, origin, listed[place % listed.size])
+  }
+}
+
 // Whether the forecaster gave this answer, when it was asked about this series from this origin.
-internal spec fn was_answered(
-  answer: Answer,
+internal spec fn was_answered<Q: Question>(
+  answer: Answer<Q.Given>,
   series: Series,
   origin: Origin,
-  horizon: Horizon,
+  ahead: Q.Ahead,
 ) -> Bool {
   any ask(request, _) returned reply {
     request.series == series.name
       and request.origin == origin
-      and request.horizons.has(horizon)
-      and is_answer_to(answer, horizon, reply.forecasts)
-  }
-}
-
-spec fn were_answered(answers: [Answer], series: Series, plan: Plan) -> Bool {
-  every place, answer in answers {
-    not plan.horizons.is_empty()
-      and plan.origins.get(place / plan.horizons.size) is some(origin)
-      and was_answered(answer, series, origin, plan.horizons[place % plan.horizons.size])
-  }
-}
-
-internal spec fn was_total_answered(
-  answer: Answer<Estimate>,
-  series: Series,
-  origin: Origin,
-  span: Span,
-) -> Bool {
-  any ask(request, _) returned reply {
-    request.series == series.name
-      and request.origin == origin
-      and request.spans.has(span)
-      and is_total_answer_to(answer, span, reply)
-  }
-}
-
-spec fn were_totals_answered(answers: [Answer<Estimate>], series: Series, plan: Plan) -> Bool {
-  every place, answer in answers {
-    not plan.spans.is_empty()
-      and plan.origins.get(place / plan.spans.size) is some(origin)
-      and was_total_answered(answer, series, origin, plan.spans[place % plan.spans.size])
+      and Q.is_asked_and_answered(ahead, request, reply, answer)
   }
 }

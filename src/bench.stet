@@ -1,9 +1,10 @@
 // Runs forecasters over one set of targets, and collects their answers.
-import ./asking { ask, collect_answers, is_fair_request, was_answered, was_total_answered }
+import ./asking { ask, collect_answers, is_fair_request, was_answered }
 import ./baselines { last_season }
 import ./forecast { Forecast, Origin, Reply, Request }
 import ./layout { file_answers, have_one_more_answer, of_series }
 import ./plan { Plan, asks_the_same, is_in_order }
+import ./question { Question }
 import ./report { Report, is_report_on, report_on }
 import ./season { Season }
 import ./series { Series }
@@ -150,9 +151,9 @@ pub fn Bench.run_with_totals<E>(
   claim if succeeds { was_last_method_heard(self) }
 
   if @methods.has(name) { fail BenchError.repeated_method(name) }
-  (answers, total_answers) = collect_answers(@series, @plan, forecaster)
-  file_answers(edit @targets, answers, @plan)
-  file_answers(edit @totals, total_answers, @plan)
+  answers = collect_answers(@series, @plan, forecaster)
+  file_answers(edit @targets, answers.to_targets, @plan)
+  file_answers(edit @totals, answers.to_totals, @plan)
   @methods.push(name)
 }
 
@@ -224,10 +225,13 @@ spec fn has_one_more_method(bench: Bench, before: Bench, name: Text) -> Bool {
 spec fn was_last_method_heard(bench: Bench) -> Bool {
   last = bench.methods.size - 1
   last >= 0
-    and (every target in bench.targets {
-      was_answered(target.answers[last], bench.series[target.series], target.origin, target.horizon)
-    })
-    and every total in bench.totals {
-      was_total_answered(total.answers[last], bench.series[total.series], total.origin, total.span)
-    }
+    and was_heard(last, bench.targets, bench.series)
+    and was_heard(last, bench.totals, bench.series)
+}
+
+spec fn was_heard<Q: Question>(method: Int, questions: [Q], series: [Series]) -> Bool {
+  every question in questions {
+    answer = question.answers()[method]
+    was_answered<Q>(answer, series[question.series()], question.origin(), question.ahead())
+  }
 }

@@ -1,9 +1,10 @@
 // A question is a target or a total. Callers see those as two types, but a bench keeps both in the
 // same way, so the code and the claims for that are written once, for any Question.
-import ./forecast { Answer, Estimate, Forecast, Horizon, Origin }
+import ./forecast { Answer, Estimate, Forecast, Horizon, Origin, Reply, Request, is_answer_to }
 import ./plan { Plan }
 import ./series { Series }
 import ./span { Span }
+import ./sums { is_total_answer_to }
 import ./targets { Target, is_target_settled }
 import ./totals { Total, is_total_settled }
 
@@ -22,6 +23,14 @@ internal trait Question: Copy + Owned {
   spec is_settled(self, series: Series, plan: Plan) -> Bool
   spec answers(self) -> [Answer<Self.Given>]
   spec only_differs_in_answers(self, other: Self) -> Bool
+
+  // Whether the request asks about this horizon or span, and this is the reply's answer to it.
+  spec is_asked_and_answered(
+    ahead: Self.Ahead,
+    request: Request,
+    reply: Reply,
+    answer: Answer<Self.Given>,
+  ) -> Bool
 }
 
 // The claims see a question through these functions too, so each has its own claim.
@@ -64,6 +73,15 @@ Target is Question {
   spec fn only_differs_in_answers(self, other: Target) -> Bool {
     identical(self, Target { ..other, answers: @answers })
   }
+
+  spec fn is_asked_and_answered(
+    horizon: Horizon,
+    request: Request,
+    reply: Reply,
+    answer: Answer<Forecast>,
+  ) -> Bool {
+    request.horizons.has(horizon) and is_answer_to(answer, horizon, reply.forecasts)
+  }
 }
 
 Total is Question {
@@ -104,5 +122,14 @@ Total is Question {
 
   spec fn only_differs_in_answers(self, other: Total) -> Bool {
     identical(self, Total { ..other, answers: @answers })
+  }
+
+  spec fn is_asked_and_answered(
+    span: Span,
+    request: Request,
+    reply: Reply,
+    answer: Answer<Estimate>,
+  ) -> Bool {
+    request.spans.has(span) and is_total_answer_to(answer, span, reply)
   }
 }
