@@ -3,6 +3,8 @@ import unicode
 import ./forecast { Horizon }
 import ./measure { Measure }
 import ./plan { Plan }
+import ./question { Question }
+import ./scorable { Scorable }
 import ./scoring { Comparison, Score, compare }
 import ./scoring_spec { is_comparison_of }
 import ./span { Span }
@@ -27,88 +29,57 @@ internal fn report_on(
 
   Report {
     baselines: copy methods[..baselines],
-    comparisons: compare_horizons(targets, plan.horizons, methods, baselines),
-    span_comparisons: compare_spans(totals, plan.spans, methods, baselines),
+    comparisons: compare_each(targets, plan, methods, baselines),
+    span_comparisons: compare_each(totals, plan, methods, baselines),
   }
 }
 
-fn compare_horizons(
-  targets: [Target],
-  horizons: [Horizon],
+// Returns a comparison for each of the plan's horizons, or for each of its spans.
+fn compare_each<Q: Question + Scorable>(
+  questions: [Q],
+  plan: Plan,
   methods: [Text],
   baselines: Size,
-) -> List<Comparison> {
-  claim are_horizons_compared(result, targets, horizons, methods, baselines)
+) -> List<Comparison<Q.Ahead>> {
+  claim is_each_compared(result, questions, plan, methods, baselines)
 
-  var groups = Map<Horizon, List<read Target>>()
-  for horizon in horizons { groups[horizon] = [] }
-  for done, target in targets {
-    invariant every horizon, group in groups {
-      identical(group, at_horizon(targets[..done], horizon))
-    }
+  var groups = Map<Q.Ahead, List<read Q>>()
+  for ahead in Q.listed_in(plan) { groups[ahead] = [] }
+  for done, question in questions {
+    invariant every ahead, group in groups { identical(group, those_at(ahead, questions[..done])) }
 
-    groups[target.horizon].push(target)
+    groups[question.ahead()].push(question)
   }
 
-  horizons.map(horizon => compare(horizon, methods, baselines, groups[horizon]))
-}
-
-fn compare_spans(
-  totals: [Total],
-  spans: [Span],
-  methods: [Text],
-  baselines: Size,
-) -> List<Comparison<Span>> {
-  claim are_spans_compared(result, totals, spans, methods, baselines)
-
-  var groups = Map<Span, List<read Total>>()
-  for span in spans { groups[span] = [] }
-  for done, total in totals {
-    invariant every span, group in groups { identical(group, of_span(totals[..done], span)) }
-
-    groups[total.span].push(total)
-  }
-
-  spans.map(span => compare(span, methods, baselines, groups[span]))
+  Q.listed_in(plan).map(ahead => compare(ahead, methods, baselines, groups[ahead]))
 }
 
 // Returns none if the trial had no such method or horizon.
 pub fn Report.score(self, method: Str, horizon: Horizon) -> read Score? {
   from self
 
-  claim if result is none and @comparisons.all_distinct(comparison => comparison.horizon) {
-    every comparison in @comparisons {
-      comparison.horizon != horizon or every score in comparison.scores { score.method != method }
-    }
-  }
+  claim is_score_in(result, @comparisons, method, horizon)
 
-  claim if result is some(found) {
-    found.method == method and any comparison in @comparisons {
-      comparison.horizon == horizon and any score in comparison.scores { identical(score, found) }
-    }
-  }
-
-  comparison = try @comparisons.first_where(comparison => comparison.horizon == horizon)
-  comparison.scores.first_where(score => score.method == method)
+  find_score(@comparisons, method, horizon)
 }
 
 // Returns none if the trial had no such method or span.
 pub fn Report.total_score(self, method: Str, span: Span) -> read Score? {
   from self
 
-  claim if result is none and @span_comparisons.all_distinct(comparison => comparison.horizon) {
-    every comparison in @span_comparisons {
-      comparison.horizon != span or every score in comparison.scores { score.method != method }
-    }
-  }
+  claim is_score_in(result, @span_comparisons, method, span)
 
-  claim if result is some(found) {
-    found.method == method and any comparison in @span_comparisons {
-      comparison.horizon == span and any score in comparison.scores { identical(score, found) }
-    }
-  }
+  find_score(@span_comparisons, method, span)
+}
 
-  comparison = try @span_comparisons.first_where(comparison => comparison.horizon == span)
+fn find_score<Ahead: Plain + Key>(
+  comparisons: [Comparison<Ahead>],
+  method: Str,
+  ahead: Ahead,
+) -> read Score? {
+  from comparisons
+
+  comparison = try comparisons.first_where(comparison => comparison.horizon == ahead)
   comparison.scores.first_where(score => score.method == method)
 }
 
@@ -213,40 +184,44 @@ internal spec fn is_report_on(
 
   0 <= baselines <= methods.size
     and report.baselines == methods[..baselines]
-    and are_horizons_compared(report.comparisons, targets, plan.horizons, methods, baselines)
-    and are_spans_compared(report.span_comparisons, totals, plan.spans, methods, baselines)
+    and is_each_compared(report.comparisons, targets, plan, methods, baselines)
+    and is_each_compared(report.span_comparisons, totals, plan, methods, baselines)
 }
 
-spec fn are_horizons_compared(
-  comparisons: [Comparison],
-  targets: [Target],
-  horizons: [Horizon],
+spec fn is_each_compared<Q: Question + Scorable>(
+  comparisons: [Comparison<Q.Ahead>],
+  questions: [Q],
+  plan: Plan,
   methods: [Text],
   baselines: Int,
 ) -> Bool {
-  comparisons.size == horizons.size and every at, comparison in comparisons {
-    comparison.horizon == horizons[at]
-      and is_comparison_of(comparison, methods, baselines, at_horizon(targets, horizons[at]))
+  listed = Q.listed_in(plan)
+  comparisons.size == listed.size and every at, comparison in comparisons {
+    comparison.horizon == listed[at]
+      and is_comparison_of(comparison, methods, baselines, those_at(listed[at], questions))
   }
 }
 
-spec fn at_horizon(targets: [Target], horizon: Int) -> [Target] {
-  targets.filter(target => target.horizon == horizon)
+spec fn those_at<Q: Question>(ahead: Q.Ahead, questions: [Q]) -> [Q] {
+  questions.filter(question => question.ahead() == ahead)
 }
 
-spec fn are_spans_compared(
-  comparisons: [Comparison<Span>],
-  totals: [Total],
-  spans: [Span],
-  methods: [Text],
-  baselines: Int,
+// It's the method's score at that horizon or span, and is only none if there's no such score.
+spec fn is_score_in<Ahead: Plain + Key>(
+  found: Score?,
+  comparisons: [Comparison<Ahead>],
+  method: Str,
+  ahead: Ahead,
 ) -> Bool {
-  comparisons.size == spans.size and every at, comparison in comparisons {
-    comparison.horizon == spans[at]
-      and is_comparison_of(comparison, methods, baselines, of_span(totals, spans[at]))
+  if found is some(score) {
+    score.method == method and any comparison in comparisons {
+      comparison.horizon == ahead and any one in comparison.scores { identical(one, score) }
+    }
+  } else if comparisons.all_distinct(comparison => comparison.horizon) {
+    every comparison in comparisons {
+      comparison.horizon != ahead or every score in comparison.scores { score.method != method }
+    }
+  } else {
+    true
   }
-}
-
-spec fn of_span(totals: [Total], span: Span) -> [Total] {
-  totals.filter(total => total.span == span)
 }
