@@ -1,8 +1,8 @@
-// Runs forecasters over one set of targets, and collects their answers.
+// A trial: its targets and totals, the methods that have run on them, and their answers.
 import ./asking { ask, collect_answers, is_fair_request, was_answered }
 import ./baselines { last_season }
 import ./forecast { Forecast, Origin, Reply, Request }
-import ./layout { file_answers, have_one_more_answer, of_series }
+import ./layout { file_answers, have_answers, have_one_more_answer, of_series }
 import ./plan { Plan, asks_the_same, is_in_order }
 import ./question { Question }
 import ./report { Report, is_report_on, report_on }
@@ -25,10 +25,10 @@ pub type Bench {
 }
   claim is_index_of(@series_by_name, @series)
   claim is_in_order(@plan)
+  // There's one target for each series, origin and horizon, and one total for each span likewise.
   claim are_settled(@targets, @series, @plan) and are_settled(@totals, @series, @plan)
   // Every method has an answer on record for every target and total, even if that's "missing".
-  claim every target in @targets { target.answers.size == @methods.size }
-  claim every total in @totals { total.answers.size == @methods.size }
+  claim have_answers(@targets, @methods.size) and have_answers(@totals, @methods.size)
 
 pub type BenchError = repeated_series(Text) | repeated_method(Text) | period_too_large(Origin)
 
@@ -124,7 +124,8 @@ pub fn Bench.run<E>(edit self, take name: Text, forecaster: fn(Request) -> List<
   @run_with_totals(name, request => Reply { forecasts: forecaster(request) })
 }
 
-// Does the same for a forecaster that may give its own totals for spans.
+// Does the same for a forecaster that may give its own totals for spans. It has the same claims as
+// `run`, since a caller only sees those of the function that it calls.
 pub fn Bench.run_with_totals<E>(
   edit self,
   take name: Text,

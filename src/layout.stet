@@ -74,6 +74,10 @@ internal spec fn is_at<Q: Question>(question: Q, place: Int, plan: Plan) -> Bool
     and listed.get(place % listed.size) == question.ahead()
 }
 
+internal spec fn have_answers<Q: Question>(questions: [Q], count: Int) -> Bool {
+  every question in questions { question.answers().size == count }
+}
+
 // Each has one more answer, and is otherwise the same.
 internal spec fn have_one_more_answer<Q: Question>(questions: [Q], before: [Q]) -> Bool {
   questions.size == before.size and every at, question in questions {

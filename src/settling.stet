@@ -1,12 +1,12 @@
 // Works out every target and total. That's done before any method runs, so no method can affect
 // them.
 import ./history { Figure, History, has_period }
-import ./layout { is_at, is_laid_out, per_series }
+import ./layout { have_answers, is_at, is_laid_out, per_series }
 import ./plan { Plan, Truth, is_in_time_order }
 import ./question { Question }
 import ./scale { Scale, has_pair }
 import ./series { Replay, Series, is_known_at }
-import ./targets { Target, are_truths, had_pair, has_right_outcome, outcome_of }
+import ./targets { Target, are_truths, had_pair, outcome_of }
 import ./totals { Total, outcome_is_right_for_series, total_outcome }
 
 internal data Settled { targets: List<Target> = [], totals: List<Total> = [] }
@@ -15,7 +15,7 @@ internal fn settle_all(series: [Series], plan: Plan) -> Settled {
   proved require is_in_time_order(plan.origins)
 
   claim are_settled(result.targets, series, plan) and are_settled(result.totals, series, plan)
-  claim is_unanswered(result)
+  claim have_answers(result.targets, 0) and have_answers(result.totals, 0)
 
   var all = Settled {}
   for index, one in series {
@@ -36,7 +36,7 @@ internal fn settle_series(series: Series, index: Size, plan: Plan) -> Settled {
   claim result.totals.size == per_series<Total>(plan)
   claim are_settled_for(result.targets, series, index, plan)
   claim are_settled_for(result.totals, series, index, plan)
-  claim is_unanswered(result)
+  claim have_answers(result.targets, 0) and have_answers(result.totals, 0)
 
   truths = truths_of(series, plan.truth)
   var replay = Replay(series), scale = Scale(plan.season)
@@ -61,13 +61,14 @@ internal fn settle_series(series: Series, index: Size, plan: Plan) -> Settled {
     proof scale_has_published_pairs(
       scale.values, replay.history.figures, series.figures, origin.at, plan.season,
     )
+
+    // There are two loops because the rules differ. A target's truth is one figure, and a total's
+    // is a sum, whose scale grows with its span.
     for horizon in plan.horizons {
       invariant are_settled_for(targets, series, index, plan)
 
       outcome = outcome_of(origin.period + horizon, replay.history, truths)
-      target = Target { series: index, origin, horizon, outcome, scale: measure }
-      prove has_right_outcome(target, series, plan.truth)
-      targets.push(target)
+      targets.push(Target { series: index, origin, horizon, outcome, scale: measure })
     }
 
     for span in plan.spans {
@@ -131,9 +132,4 @@ spec fn are_settled_for<Q: Question>(
   (every question in questions {
     question.series() == index and question.is_settled(series, plan)
   }) and every place, question in questions { is_at(question, place, plan) }
-}
-
-internal spec fn is_unanswered(settled: Settled) -> Bool {
-  (every target in settled.targets { target.answers.is_empty() })
-    and every total in settled.totals { total.answers.is_empty() }
 }
