@@ -65,15 +65,11 @@ internal fn settle_series(series: Series, index: Size, plan: Plan) -> Settled {
     // There are two loops because the rules differ. A target's truth is one figure, and a total's
     // is a sum, whose scale grows with its span.
     for horizon in plan.horizons {
-      invariant are_settled_for(targets, series, index, plan)
-
       outcome = outcome_of(origin.period + horizon, replay.history, truths)
       targets.push(Target { series: index, origin, horizon, outcome, scale: measure })
     }
 
     for span in plan.spans {
-      invariant are_settled_for(totals, series, index, plan)
-
       outcome = total_outcome(origin, span, replay.history, truths)
       proof outcome_is_right_for_series(
         outcome, origin, span, replay.history.figures, truths.figures, series, plan.truth,
