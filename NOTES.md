@@ -28,7 +28,6 @@ They hold for the totals of spans as they do for single horizons.
 - A figure that's published at the very moment of a starting point is known at it, and one at the very moment that it's due isn't late.
 - Due times may be in any order, and periods may share one.
 - Two series are equal if they have the same name and figures, unless a late figure revises a zero that was made up in one and reported in the other.
-- The truth is the latest revision by default.
 - A repeated origin, horizon or span counts once, but two origins that only share a moment both count.
 - A horizon may be 0, for a period that has ended but has no figure yet, and can't be negative.
 - A caller can print a `Plan`. It shows its origins, horizons, spans, season and truth, even if a list is empty.
@@ -38,7 +37,6 @@ They hold for the totals of spans as they do for single horizons.
 - The forecaster is asked for every horizon at every origin, even with an empty history or where there will be no truth, since leaving one out would tell it about the future.
 - A forecast for a horizon, or a total for a span, that wasn't asked for is ignored.
 - A range includes both of its ends. One with an infinite end makes the whole forecast invalid.
-- "last season" only runs if the season is longer than 1.
 
 ### Scores
 - A period that had a figure at the starting point is already known, even if that figure was revised later. So running totals of an unfinished period don't belong in a series.
